@@ -1,0 +1,86 @@
+// The player's buoys, and the limits that a puzzle puts on them.
+import math { tau }
+import ./sea { Point }
+
+pub const most_buoys = 4
+pub const longest_delay = 300
+pub const most_rests = 2
+
+pub type Delay = Int where 0 <= it <= longest_delay
+pub type Volume = Int where 0 <= it <= 100
+pub type Rests = Int where 0 <= it <= most_rests
+pub type BuoyCount = Int where 1 <= it <= most_buoys
+pub type Radius = Int where 10 <= it <= 180
+
+// A buoy waits for `rests` whole beats and `delay` more ticks, and then sings the call.
+pub data Buoy { at: Point, delay: Delay = 0, volume: Volume = 100, rests: Rests = 0 }
+
+// The round sandbank, which is the only place that's shallow enough to moor in.
+pub data Bank { center: Point, radius: Radius }
+
+pub fn Bank.holds(self, point: Point) -> Bool {
+  (across, down) = (point.x - @center.x, point.y - @center.y)
+  across * across + down * down <= @radius * @radius
+}
+
+// The point itself if it's on the bank, and otherwise the nearest place along the bank's edge.
+pub fn Bank.nearest(self, point: Point) -> Point {
+  if @holds(point) { return point }
+  angle = F64(point.y - @center.y).atan2(F64(point.x - @center.x))
+
+  // Staying a unit inside the edge leaves room for rounding.
+  @toward(angle, F64(@radius - 1))
+}
+
+pub fn Bank.toward(self, angle: F64, distance: F64) -> Point {
+  Point.nearest(F64(@center.x) + distance * angle.cos(), F64(@center.y) + distance * angle.sin())
+}
+
+pub data Limits { bank: Bank, buoys: BuoyCount, rests: Rests = 0 }
+
+pub fn Limits.allow(self, buoys: [Buoy]) -> Bool {
+  buoys.size <= @buoys and buoys.all(buoy => @bank.holds(buoy.at) and buoy.rests <= @rests)
+}
+
+pub type Choir { pub readonly limits: Limits, pub readonly buoys: List<Buoy> }
+  claim @buoys.size <= @limits.buoys
+  claim every buoy in @buoys { @limits.bank.holds(buoy.at) and buoy.rests <= @limits.rests }
+
+pub fn Choir.of(limits: Limits, buoys: [Buoy]) -> Choir? {
+  claim (result is none) == not limits.allow(buoys)
+  claim if result is some(choir) { choir.buoys == buoys and choir.limits == limits }
+
+  if limits.allow(buoys) { Choir { limits, buoys } } else { none }
+}
+
+pub fn Choir.has_room(self) -> Bool { @buoys.size < @limits.buoys }
+
+// Does nothing if there's no such buoy, or if the new one would break the limits.
+pub fn Choir.set(edit self, index: Int, buoy: Buoy) {
+  claim @buoys.size == old @buoys.size and @limits == old @limits
+  claim every other in 0..@buoys.size { other == index or @buoys[other] == (old @buoys)[other] }
+
+  if 0 <= index < @buoys.size and @limits.allow([buoy]) { @buoys[index] = buoy }
+}
+
+// Moors one more buoy, well clear of the others.
+pub fn Choir.moor(edit self) {
+  bank = @limits.bank
+  spots = List.filled_by(8, i => bank.toward(tau * F64(i) / 8.0, F64(bank.radius) * 0.6))
+  at = spots.max_by(spot => clearance(spot, @buoys)) else bank.center
+  if @has_room() and bank.holds(at) { @buoys.push(Buoy { at }) }
+}
+
+fn clearance(spot: Point, buoys: [Buoy]) -> Int {
+  buoys.map(buoy => sea.distance(spot, buoy.at)).min() else 0
+}
+
+// Hauls in the newest buoy, so that the others keep their letters.
+pub fn Choir.haul_in(edit self) { _ = @buoys.pop() }
+
+pub table letter(index: Int) -> Str {
+  0    => "A"
+  1    => "B"
+  2    => "C"
+  else => "D"
+}
