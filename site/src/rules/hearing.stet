@@ -1,0 +1,79 @@
+// What each whale hears, and what it does about it.
+import ./arrivals { Arrival, Call, arrivals_at, mix, sum_at }
+import ./choir { Choir }
+import ./ear { HeardNote, height_per_loudness }
+import ./request { Flaw, Request }
+import ./sea { Cliff, Point }
+import ./song { beat_ticks }
+
+// A sleeper wakes if the sound is ever louder than its limit.
+pub type Role = waiting(Request) | asleep(limit: Int)
+pub data Whale { name: Text, at: Point, role: Role }
+
+pub data Scene { call: Call, cliff: Cliff? = none, whales: List<Whale> }
+
+pub type Reaction = answers | keeps_waiting(Flaw) | sleeps | wakes
+
+pub fn Reaction.is_wanted(self) -> Bool { self is :answers | :sleeps }
+
+// The loudness at which a whale starts to take notice.
+pub fn Role.threshold(self) -> Int {
+  match self {
+    :waiting(request) => request.loudness
+    :asleep(limit) => limit
+  }
+}
+
+// The page plays, draws and judges these same samples. Only this file can make or change one.
+pub type Hearing {
+  pub readonly whale: Whale,
+  pub readonly arrivals: List<Arrival>,
+  pub readonly samples: List<Int>,
+  pub readonly notes: List<HeardNote>,
+  pub readonly peak: Int,
+}
+  claim every tick in 0..@samples.size { @samples[tick] == sum_at(@arrivals, tick) }
+  claim @notes == ear.notes_in(@samples)
+  claim @peak == ear.peak(@samples)
+  claim every sample in @samples { sample.abs() <= @peak * height_per_loudness }
+
+pub fn Scene.beats(self, choir: Choir) -> Size { @call.size + choir.limits.rests }
+
+pub fn Scene.hearing(self, whale: Whale, choir: Choir) -> Hearing {
+  claim result.whale == whale
+  claim result.arrivals == arrivals_at(whale.at, choir.buoys, @call, @cliff)
+
+  arrivals = arrivals_at(whale.at, choir.buoys, @call, @cliff)
+  samples = mix(arrivals, @beats(choir) * beat_ticks)
+  (notes, peak) = (ear.notes_in(samples), ear.peak(samples))
+  Hearing { whale, arrivals, samples, notes, peak }
+}
+
+pub fn Scene.hearings(self, choir: Choir) -> List<Hearing> {
+  @whales.map(whale => @hearing(whale, choir))
+}
+
+pub fn Hearing.reaction(self) -> Reaction {
+  claim (result == :answers)
+    == (@whale.role is :waiting(request) and request.flaw(ear.notes_in(@samples)) is none)
+
+  // Nobody sleeps through a sound that's over their limit, even for one tick.
+  claim if result == :sleeps {
+    every sample in @samples {
+      sample.abs() <= @whale.role.threshold() * height_per_loudness
+    }
+  }
+
+  match @whale.role {
+    :waiting(request) => if request.flaw(@notes) is some(flaw) {
+      :keeps_waiting(flaw)
+    } else {
+      :answers
+    }
+    :asleep(limit) => if @peak > limit { :wakes } else { :sleeps }
+  }
+}
+
+pub fn is_solved(hearings: [Hearing]) -> Bool {
+  hearings.all(hearing => hearing.reaction().is_wanted())
+}

@@ -1,0 +1,79 @@
+import math { tau }
+import ./choir { Bank, Buoy, Limits }
+import ./song { Note }
+
+const bank = Bank { center: Point(180, 180), radius: 140 }
+const singer = Buoy { at: Point(100, 180) }
+
+fn choir_of(buoys: [Buoy]) -> Choir {
+  Choir.of(Limits { bank, buoys: 4, rests: 2 }, buoys) else panic("the buoys break the limits")
+}
+
+// The whale is 400 units from `singer`, where one buoy has a loudness of 50.
+fn reaction(role: Role, call: Call, buoys: [Buoy]) -> Reaction {
+  whale = Whale { name: "Test", at: Point(500, 180), role }
+  Scene { call, whales: [] }.hearing(whale, choir_of(buoys)).reaction()
+}
+
+test "a whale that can't hear one buoy answers two, if they're in step" {
+  role = Role.waiting(Request { tune: [:low], loudness: 95 })
+  expect reaction(role, [:low], [singer]) == :keeps_waiting(:too_faint)
+  expect reaction(role, [:low], [singer, Buoy { ..singer, delay: each(0, 60) }]) == :answers
+  expect reaction(role, [:low], [singer, Buoy { ..singer, delay: 30 }])
+    == :keeps_waiting(:too_faint)
+}
+
+test "loud notes in the wrong order get no answer" {
+  role = Role.waiting(Request { tune: [:high, :low], loudness: 40 })
+  expect reaction(role, [:high, :low], [singer]) == :answers
+  expect reaction(role, [:low, :high], [singer]) == :keeps_waiting(:out_of_order)
+}
+
+test "a sleeper wakes just above its limit, unless the sound is canceled" {
+  expect reaction(:asleep(50), [:low], [singer]) == :sleeps
+  expect reaction(:asleep(49), [:low], [singer]) == :wakes
+  expect reaction(:asleep(1), [:low], [singer, Buoy { ..singer, delay: 30 }]) == :sleeps
+}
+
+// The sound at one tick, in floating point, sharing no code with the rules.
+fn plain_sample(scene: Scene, buoys: [Buoy], at: Point, tick: Int) -> F64 {
+  var total = 0.0
+  for buoy in buoys {
+    (x, y) = (F64(buoy.at.x), F64(buoy.at.y))
+    var sources: List<(F64, F64, F64)> = [(x, y, 1.0)]
+    if scene.cliff == :north { sources.push((x, 60.0 - y, 0.8)) }
+    if scene.cliff == :east { sources.push((1380.0 - x, y, 0.8)) }
+    for (from_x, from_y, share) in sources {
+      distance = (F64(at.x) - from_x).hypot(F64(at.y) - from_y).round()
+      loudness = F64(buoy.volume) * share * 400.0 / (400.0 + distance)
+      for position, note in scene.call {
+        age = F64(tick - (buoy.rests + position) * 12_000 - buoy.delay) - distance
+        swell = max(0.0, 1.0 - (age / 4800.0 - 1.0).powi(2))
+        total += loudness * swell * (tau * age / period(note)).cos()
+      }
+    }
+  }
+
+  total
+}
+
+table period(note: Note) -> F64 {
+  :low    => 60.0
+  :middle => 50.0
+  :high   => 40.0
+}
+
+test "the sound matches a plain model" (
+  drawn: (Buoy, Buoy, Buoy),
+  call: Call,
+  cliff: Cliff?,
+  at: Point,
+) {
+  set_time_limit(120s)
+  buoys = [drawn.0, drawn.1, drawn.2].map(buoy => Buoy { ..buoy, at: bank.nearest(buoy.at) })
+  scene = Scene { call, cliff, whales: [] }
+  heard = scene.hearing(Whale { name: "Test", at, role: :asleep(10) }, choir_of(buoys))
+  for tick in 0..heard.samples.size by 397 {
+    expect (F64(heard.samples[tick]) / 100_000.0).is_near(plain_sample(scene, buoys, at, tick), 0.7)
+  }
+}
