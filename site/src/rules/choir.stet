@@ -3,7 +3,7 @@ import math { tau }
 import ./sea { Point }
 
 pub const most_buoys = 4
-pub const longest_delay = 300
+pub const longest_delay = 160
 pub const most_rests = 2
 
 pub type Delay = Int where 0 <= it <= longest_delay
