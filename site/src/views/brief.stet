@@ -1,0 +1,25 @@
+import ../game
+import ../rules/song { Note }
+
+pub view Brief() {
+  live called = game.puzzle.scene.whales[0]
+
+  <section class="brief">
+    <h2>{game.puzzle.title}</h2>
+    <p>{game.puzzle.brief}</p>
+    <dl>
+      <dt>"Each buoy sings"</dt>
+      <dd class="sung"><Tune notes={game.puzzle.scene.call}/></dd>
+      if @called.role is :waiting(request) {
+        <dt>"{@called.name} answers to"</dt>
+        <dd class="wanted"><Tune notes={request.tune}/></dd>
+      }
+    </dl>
+  </section>
+}
+
+view Tune(notes: [Note]) {
+  for position, note in notes key position {
+    <span class="note note-{note.name}">{note.name}</span>
+  }
+}

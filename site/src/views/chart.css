@@ -1,0 +1,14 @@
+.chart {
+  position: relative;
+  overflow: hidden;
+  border-radius: 14px;
+  background: #04111f;
+  box-shadow: 0 0 0 1px var(--line);
+  user-select: none;
+}
+
+#chart { position: relative; display: block; width: 100% }
+
+.buoy .grip { fill: var(--buoy); fill-opacity: 0.16 }
+.buoy .float { fill: var(--buoy); stroke: var(--night); stroke-width: 2 }
+.buoy text { fill: var(--night); font-size: 11.5px; font-weight: 700; text-anchor: middle }

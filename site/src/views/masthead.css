@@ -1,0 +1,17 @@
+header { display: flex; flex-wrap: wrap; align-items: center; gap: 8px 12px; padding: 10px 0 }
+h1 { margin: 0 auto 0 0; font-size: 1.5rem; font-style: italic; font-weight: 500 }
+nav { display: flex; flex-wrap: wrap; gap: 4px }
+
+.stop {
+  min-width: 32px;
+  min-height: 32px;
+  height: 32px;
+  padding: 0 6px;
+  border: 1px solid var(--line);
+  border-radius: 16px;
+  background: none;
+  color: var(--dim);
+}
+
+.stop:hover { color: var(--ink); border-color: var(--dim) }
+.stop[aria-current] { background: var(--ink); color: var(--night) }

@@ -1,0 +1,22 @@
+import ../game
+import ../rules/voyage
+
+pub view Masthead() {
+  <header>
+    <h1>"Calling One Whale"</h1>
+    <nav aria-label="Puzzles">
+      for index, puzzle in voyage.puzzles key index {
+        number = index + 1
+        <button
+          class="stop"
+          aria-label="Puzzle {number}"
+          title={puzzle.title}
+          aria-current={if game.number == number { "step" }}
+          on.click={game.open(number)}
+        >
+          "{number}"
+        </button>
+      }
+    </nav>
+  </header>
+}
