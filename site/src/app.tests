@@ -1,4 +1,4 @@
-import test_tabs { css, open_tab }
+import test_tabs { css, open_tab, wait }
 
 with test_tabs
 
@@ -15,4 +15,12 @@ test "each puzzle shows its own whales, buoys and tunes" {
   tab.click("Puzzle 9")
   expect tab.texts(css(".sung .note")) == ["low", "high"]
   expect tab.texts(css(".wanted .note")) == ["high", "low"]
+}
+
+test "at first the water is bright at Barnaby, and dark at Luna" {
+  tab = open_tab("/")
+  wait(100ms)
+  scale = tab.bounding_box(css("#water")).width / 720.0
+  expect tab.color_at(css("#water"), 470.0 * scale, 285.0 * scale).g > 80
+  expect tab.color_at(css("#water"), 600.0 * scale, 110.0 * scale).g < 20
 }

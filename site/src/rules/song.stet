@@ -25,6 +25,10 @@ const sine: List<Int> = List.filled_by(frame_ticks, step => {
   (F64(crest) * (tau * F64(step) / F64(frame_ticks)).sin()).round().to_int_clamped(-crest, crest)
 })
 
+pub fn Note.angle_at(self, tick: F64) -> F64 {
+  tau * tick * F64(@waves_per_frame) / F64(frame_ticks)
+}
+
 pub fn Note.sine_at(self, tick: Size) -> Int { sine[tick * @waves_per_frame % frame_ticks] }
 
 pub fn Note.cosine_at(self, tick: Size) -> Int {

@@ -3,10 +3,12 @@ import ../game
 import ../rules/choir { Buoy, letter }
 import ../rules/sea
 import ./scenery { CliffFace, Sandbank }
+import ./water { Water }
 import ./whale { WhaleFigure }
 
 pub view Chart() {
   <div class="chart">
+    <Water/>
     <svg id="chart" viewBox="0 0 {sea.width} {sea.height}" role="group" aria-label="The sea">
       <Sandbank bank={game.puzzle.limits.bank}/>
       if game.puzzle.scene.cliff is some(cliff) { <CliffFace cliff={cliff}/> }
