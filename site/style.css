@@ -16,7 +16,15 @@
   --gold: #ffd98a;
 }
 
-body { background: var(--night); color: var(--ink) }
+:root, .dark {
+  --background: var(--night);
+  --foreground: var(--ink);
+  --card: var(--panel);
+  --popover: var(--panel);
+  --border: var(--line);
+}
+
+h1, h2 { font-family: var(--font-heading) }
 
 /* A buoy has the same color wherever it's shown, and so does a note. */
 .buoy-0 { --buoy: #ffc861 }
@@ -40,6 +48,7 @@ body { background: var(--night); color: var(--ink) }
 
 .game > .sea { grid-area: sea; display: grid; grid-template-columns: minmax(0, 1fr); gap: 10px }
 .game > .brief { grid-area: brief }
+.game > .desk { grid-area: controls; display: grid; gap: 10px }
 
 @media (max-width: 900px) {
   .page { padding: 0 10px 16px }

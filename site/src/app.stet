@@ -1,5 +1,7 @@
+import widgets/tooltips
 import ./views/brief { Brief }
 import ./views/chart { Chart }
+import ./views/controls { Controls }
 import ./views/masthead { Masthead }
 
 view Page() {
@@ -8,6 +10,8 @@ view Page() {
     <main class="game">
       <Brief/>
       <div class="sea"><Chart/></div>
+      <div class="desk"><Controls/></div>
     </main>
+    <tooltips.Tooltips/>
   </div>
 }

@@ -1,14 +1,85 @@
 // The puzzle that's open, and what the player has done with it.
+import extra/undo
+import ./rules/choir { Buoy, Choir }
+import ./rules/sea { Point }
 import ./rules/voyage
 
 pub var number = 1
 pub var puzzle = voyage.puzzles[0]
-pub var choir = voyage.puzzles[0].starting_choir()
+pub var singers = voyage.puzzles[0].starting_choir()
 
-pub live hearings = @puzzle.scene.hearings(@choir)
+pub live hearings = @puzzle.scene.hearings(@singers)
+
+var history = undo.History<Choir>.new()
+
+// A run of changes to one setting of one buoy, such as a drag, is undone as one step.
+type Gesture = moving(Int) | delaying(Int) | fading(Int)
+var gesture: Gesture? = none
+
+pub live can_undo = @history.can_undo()
+pub live can_redo = @history.can_redo()
 
 pub fn open(wanted: Int) {
+  if wanted == @number { return }
   @number = wanted
   @puzzle = voyage.puzzles[wanted - 1]
-  @choir = @puzzle.starting_choir()
+  @singers = @puzzle.starting_choir()
+  @history.clear()
+  end_gesture()
+}
+
+pub fn move_buoy(index: Int, to: Point) {
+  at = @singers.limits.bank.nearest(to)
+  change_buoy(index, :moving(index), buoy => Buoy { ..buoy, at })
+}
+
+pub fn set_delay(index: Int, ticks: Int) {
+  delay = choir.Delay.of(ticks) else return
+  change_buoy(index, :delaying(index), buoy => Buoy { ..buoy, delay })
+}
+
+pub fn set_volume(index: Int, percent: Int) {
+  volume = choir.Volume.of(percent) else return
+  change_buoy(index, :fading(index), buoy => Buoy { ..buoy, volume })
+}
+
+pub fn set_rests(index: Int, beats: Int) {
+  rests = choir.Rests.of(beats) else return
+  change_buoy(index, none, buoy => Buoy { ..buoy, rests })
+}
+
+pub fn moor() { change(none, (edit it) => it.moor()) }
+
+pub fn haul_in() { change(none, (edit it) => it.haul_in()) }
+
+pub fn start_over() { replace_with(@puzzle.starting_choir(), none) }
+
+pub fn end_gesture() { @gesture = none }
+
+pub fn step_back() {
+  @history.undo(edit @singers)
+  end_gesture()
+}
+
+pub fn step_forward() {
+  @history.redo(edit @singers)
+  end_gesture()
+}
+
+fn change_buoy(index: Int, part_of: Gesture?, changed: fn(Buoy) -> Buoy) {
+  buoy = changed(@singers.buoys.get(index) else return)
+  change(part_of, (edit it) => it.set(index, buoy))
+}
+
+fn change(part_of: Gesture?, make_change: fn(edit Choir)) {
+  var changed = copy @singers
+  make_change(edit changed)
+  replace_with(changed, part_of)
+}
+
+fn replace_with(changed: Choir, part_of: Gesture?) {
+  if changed == @singers { return }
+  if part_of is none or part_of != @gesture { @history.record(@singers) }
+  @gesture = part_of
+  @singers = changed
 }

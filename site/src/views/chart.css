@@ -7,8 +7,14 @@
   user-select: none;
 }
 
-#chart { position: relative; display: block; width: 100% }
+#chart { position: relative; display: block; width: 100%; touch-action: none }
 
+.buoy { cursor: grab; outline: none }
+.buoy:active { cursor: grabbing }
+.buoy:hover .grip { fill-opacity: 0.4 }
+.buoy:focus-visible .grip { stroke: #fff; stroke-width: 1.5 }
 .buoy .grip { fill: var(--buoy); fill-opacity: 0.16 }
 .buoy .float { fill: var(--buoy); stroke: var(--night); stroke-width: 2 }
 .buoy text { fill: var(--night); font-size: 11.5px; font-weight: 700; text-anchor: middle }
+
+@media (max-width: 600px) { .buoy > * { scale: 1.7 } }

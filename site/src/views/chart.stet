@@ -1,7 +1,8 @@
 // The chart of the sea, with its sandbank, whales and buoys.
+import ../dragging
 import ../game
 import ../rules/choir { Buoy, letter }
-import ../rules/sea
+import ../rules/sea { Point }
 import ./scenery { CliffFace, Sandbank }
 import ./water { Water }
 import ./whale { WhaleFigure }
@@ -9,7 +10,15 @@ import ./whale { WhaleFigure }
 pub view Chart() {
   <div class="chart">
     <Water/>
-    <svg id="chart" viewBox="0 0 {sea.width} {sea.height}" role="group" aria-label="The sea">
+    <svg
+      id="chart"
+      viewBox="0 0 {sea.width} {sea.height}"
+      role="group"
+      aria-label="The sea"
+      on.pointermove={dragging.follow(event)}
+      on.pointerup={dragging.release(event)}
+      on.pointercancel={dragging.release(event)}
+    >
       <Sandbank bank={game.puzzle.limits.bank}/>
       if game.puzzle.scene.cliff is some(cliff) { <CliffFace cliff={cliff}/> }
       for hearing in game.hearings key hearing.whale.name {
@@ -19,18 +28,39 @@ pub view Chart() {
           faces_east={hearing.whale.at.x < game.puzzle.limits.bank.center.x}
         />
       }
-      for index, buoy in game.choir.buoys key index { <BuoyMarker index={index} buoy={buoy}/> }
+      for index, buoy in game.singers.buoys key index { <BuoyMarker index={index} buoy={buoy}/> }
     </svg>
   </div>
 }
 
+table direction(key: Str) -> (F64, F64)? {
+  "ArrowLeft"  => (-1.0, 0.0)
+  "ArrowRight" => (1.0, 0.0)
+  "ArrowUp"    => (0.0, -1.0)
+  "ArrowDown"  => (0.0, 1.0)
+  else         => none
+}
+
+// The empty `on.pointermove` makes a held buoy follow the pointer even outside the chart.
 view BuoyMarker(index: Int, buoy: Buoy) {
+  fn steer(event: KeyEvent) {
+    (across, down) = direction(event.key) else return
+    event.prevent_default()
+    step = if event.shift { 10.0 } else { 1.0 }
+    to = Point.nearest(F64(buoy.at.x) + across * step, F64(buoy.at.y) + down * step)
+    game.move_buoy(index, to)
+  }
+
   <g
     class="buoy buoy-{index}"
     aria-label="Buoy {letter(index)}"
     role="button"
     tabindex="0"
     transform="translate({buoy.at.x} {buoy.at.y})"
+    aria-description="Drag it, or use the arrow keys."
+    on.pointerdown={dragging.grab(index, buoy.at, event)}
+    on.pointermove={}
+    on.keydown={steer(event)}
   >
     <circle class="grip" r="17"/>
     <circle class="float" r="10"/>

@@ -1,0 +1,35 @@
+// The buoy that a pointer is holding.
+import ./game
+import ./rules/sea { Point }
+
+// The buoy moves as far as the pointer has since it was pressed, so it doesn't jump when it's held.
+data Hold { puzzle: Int, buoy: Int, from: Point, pointer: Int, client_x: F64, client_y: F64 }
+
+var hold: Hold? = none
+
+pub fn grab(buoy: Int, from: Point, event: PointerEvent) {
+  if event.button != 0 { return }
+  game.end_gesture()
+  @hold = Hold {
+    puzzle: game.number,
+    buoy,
+    from,
+    pointer: event.id,
+    client_x: event.client_x,
+    client_y: event.client_y,
+  }
+}
+
+// The event has to be the chart's, since its width gives the scale.
+pub fn follow(event: PointerEvent) {
+  held = @hold else return
+  if held.pointer != event.id or held.puzzle != game.number { return }
+  scale = F64(sea.width) / event.width
+  x = F64(held.from.x) + (event.client_x - held.client_x) * scale
+  y = F64(held.from.y) + (event.client_y - held.client_y) * scale
+  game.move_buoy(held.buoy, Point.nearest(x, y))
+}
+
+pub fn release(event: PointerEvent) {
+  if @hold?.pointer == event.id { @hold = none }
+}

@@ -1,0 +1,37 @@
+import test_tabs { css }
+import ./playing { open_puzzle, point }
+
+with test_tabs
+
+test "a buoy follows the pointer to the sandbank's edge, and one Undo puts it back" {
+  tab = open_puzzle(1)
+  point(tab, 135.0, 152.0)
+  tab.pointer_down()
+  point(tab, 165.0, 170.0)
+  expect tab.attribute("Buoy A", "transform") == "translate(160 170)"
+  point(tab, 500.0, 180.0)
+  tab.pointer_up()
+  point(tab, 100.0, 180.0)
+  expect tab.attribute("Buoy A", "transform") == "translate(199 180)"
+  tab.click("Undo")
+  expect tab.attribute("Buoy A", "transform") == "translate(130 152)"
+}
+
+test "a second finger on the water neither moves the buoy nor drops it" {
+  tab = open_puzzle(1)
+  chart = css("#chart")
+  tab.finger_down(chart, 130.0, 208.0)
+  tab.finger_down(chart, 300.0, 100.0, finger: 2)
+  tab.finger_move(chart, 340.0, 140.0, finger: 2)
+  tab.finger_up(finger: 2)
+  expect tab.attribute("Buoy B", "transform") == "translate(130 208)"
+  tab.finger_move(chart, 100.0, 200.0)
+  expect tab.attribute("Buoy B", "transform") == "translate(100 200)"
+}
+
+test "the arrow keys move a buoy, and farther with Shift" {
+  tab = open_puzzle(1)
+  tab.press_in("Buoy B", "left")
+  tab.press_in("Buoy B", "shift+down")
+  expect tab.attribute("Buoy B", "transform") == "translate(129 218)"
+}

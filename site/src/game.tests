@@ -1,0 +1,43 @@
+import test_tabs { css }
+import ./playing { open_puzzle, readings }
+
+with test_tabs
+
+test "each slider and its buttons set their own buoy" {
+  tab = open_puzzle(1)
+  expect readings(tab) == ["0.00 ms", "100%", "0.80 ms", "100%"]
+  expect tab.is_disabled("Delay of A, less") and tab.is_disabled("Volume of A, more")
+  tab.type("Delay of B", "40")
+  tab.click("Delay of B, more")
+  tab.type("Volume of A", "50")
+  tab.click("Volume of A, less")
+  expect readings(tab) == ["0.00 ms", "49%", "2.05 ms", "100%"]
+}
+
+test "buoys are moored up to the puzzle's limit, and the last can't be hauled in" {
+  tab = open_puzzle(2)
+  tab.click("Moor B")
+  expect tab.count(css(".buoy")) == 2 and not tab.is_visible("Moor C")
+  tab.click("Haul in B")
+  expect tab.count(css(".buoy")) == 1 and not tab.is_visible("Haul in A")
+}
+
+test "a run of nudges is one step to undo, and so is starting over" {
+  tab = open_puzzle(1)
+  for _ in 0..3 { tab.click("Delay of A, more") }
+  tab.click("Start over")
+  expect readings(tab)[0] == "0.00 ms"
+  tab.click("Undo")
+  expect readings(tab)[0] == "0.15 ms"
+  tab.click("Undo")
+  expect readings(tab)[0] == "0.00 ms" and tab.is_disabled("Undo")
+  tab.click("Redo")
+  expect readings(tab)[0] == "0.15 ms"
+}
+
+test "Undo doesn't bring back another puzzle's buoys" {
+  tab = open_puzzle(1)
+  tab.click("Delay of A, more")
+  tab.click("Puzzle 2")
+  expect tab.is_disabled("Undo")
+}

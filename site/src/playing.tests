@@ -1,0 +1,16 @@
+// What the page tests share.
+import test_tabs { BrowserTab, css, open_blank_tab }
+
+// The water is painted on every frame, so fewer frames make for quicker tests.
+pub fn open_puzzle(number: Int) -> BrowserTab {
+  tab = open_blank_tab()
+  tab.resize(1366, 900)
+  tab.set_frame_rate(10)
+  tab.visit("/")
+  tab.click("Puzzle {number}")
+  tab
+}
+
+pub fn point(tab: BrowserTab, x: F64, y: F64) { tab.point_at(css("#chart"), x, y) }
+
+pub fn readings(tab: BrowserTab) -> List<Text> { tab.texts(css(".reading")) }

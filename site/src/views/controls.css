@@ -1,0 +1,31 @@
+section { display: grid; gap: 6px; outline: none }
+.settings { display: grid; grid-template-columns: auto 1fr; align-items: center; gap: 10px; padding: 5px 10px }
+
+.letter {
+  display: grid;
+  place-items: center;
+  width: 26px;
+  height: 26px;
+  border-radius: 50%;
+  background: var(--buoy);
+  color: var(--night);
+  font-weight: 700;
+}
+
+.slider {
+  display: grid;
+  grid-template-columns: 3.7em 24px minmax(0, 1fr) 24px 4em;
+  align-items: center;
+  color: var(--dim);
+  font-size: 0.78rem;
+}
+
+.slider input { width: 100%; min-width: 0; height: 24px; min-height: 0; margin: 0; accent-color: var(--buoy) }
+.slider button { height: 24px; min-height: 0; padding: 0; font-size: 1rem; text-align: center; touch-action: manipulation }
+.slider button:hover { color: var(--ink) }
+.reading { color: var(--ink); font-variant-numeric: tabular-nums; text-align: end; white-space: nowrap }
+.tools { display: flex; align-items: center; gap: 4px }
+.tools .end { margin-inline-start: auto }
+.moor { border: 1px dashed var(--buoy); background: none; color: var(--buoy) }
+
+@media (pointer: coarse) { .slider input, .slider button { height: 34px } }
