@@ -2,6 +2,7 @@ import widgets/tooltips
 import ./views/brief { Brief }
 import ./views/chart { Chart }
 import ./views/controls { Controls }
+import ./views/listening_post { ListeningPost }
 import ./views/masthead { Masthead }
 
 view Page() {
@@ -9,7 +10,7 @@ view Page() {
     <Masthead/>
     <main class="game">
       <Brief/>
-      <div class="sea"><Chart/></div>
+      <div class="sea"><Chart/><ListeningPost/></div>
       <div class="desk"><Controls/></div>
     </main>
     <tooltips.Tooltips/>

@@ -10,6 +10,9 @@ pub var singers = voyage.puzzles[0].starting_choir()
 
 pub live hearings = @puzzle.scene.hearings(@singers)
 
+// The whale at which the player is listening, by its place in the scene.
+pub var listener = 0
+
 var history = undo.History<Choir>.new()
 
 // A run of changes to one setting of one buoy, such as a drag, is undone as one step.
@@ -24,9 +27,12 @@ pub fn open(wanted: Int) {
   @number = wanted
   @puzzle = voyage.puzzles[wanted - 1]
   @singers = @puzzle.starting_choir()
+  @listener = 0
   @history.clear()
   end_gesture()
 }
+
+pub fn listen_as(whale: Int) { @listener = whale }
 
 pub fn move_buoy(index: Int, to: Point) {
   at = @singers.limits.bank.nearest(to)

@@ -11,6 +11,16 @@ pub fn Request.noticed(self, heard: [HeardNote]) -> List<HeardNote> {
   heard.filter(it => it.loudness >= @loudness)
 }
 
+// The loudness of the tune's faintest note. One that's wanted twice counts by its second loudest.
+pub fn Request.faintest(self, heard: [HeardNote]) -> Int {
+  loudnesses = @tune.map(note => {
+    loudest_first = heard.filter(it => it.note == note).sorted_by(it => -it.loudness)
+    loudest_first.get(@tune.count(it => it == note) - 1)?.loudness else 0
+  })
+
+  loudnesses.min() else 0
+}
+
 // Why the whale doesn't answer, or none if it does.
 pub fn Request.flaw(self, heard: [HeardNote]) -> Flaw? {
   // It answers exactly when the notes that are loud enough are its tune, one after another.

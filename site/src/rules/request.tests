@@ -19,3 +19,13 @@ test "the right notes aren't enough" {
   expect flaw_of([(0, :low, 90), (0, :high, 90)]) == :overlapping
   expect flaw_of([(0, :low, 90), (1, :high, 90), (2, :low, 90)]) == :too_many
 }
+
+test "a tune is too faint just when its faintest note is" (
+  first: Note,
+  rest: List<Note>,
+  sounds: List<(Note, u8)>,
+) {
+  request = Request { tune: [first] + rest, loudness: 70 }
+  heard = sounds.map(((note, loudness)) => HeardNote { beat: 0, note, loudness })
+  expect (request.flaw(heard) == :too_faint) == (request.faintest(heard) < 70)
+}

@@ -9,6 +9,8 @@
 
 #chart { position: relative; display: block; width: 100%; touch-action: none }
 
+.listener { fill: #ffffff14; stroke: #fff; stroke-width: 1.2; stroke-dasharray: 4 3 }
+
 .buoy { cursor: grab; outline: none }
 .buoy:active { cursor: grabbing }
 .buoy:hover .grip { fill-opacity: 0.4 }

@@ -21,11 +21,15 @@ pub view Chart() {
     >
       <Sandbank bank={game.puzzle.limits.bank}/>
       if game.puzzle.scene.cliff is some(cliff) { <CliffFace cliff={cliff}/> }
-      for hearing in game.hearings key hearing.whale.name {
+      for index, hearing in game.hearings key hearing.whale.name {
+        if index == game.listener {
+          <circle class="listener" cx={hearing.whale.at.x} cy={hearing.whale.at.y} r="25"/>
+        }
         <WhaleFigure
           whale={hearing.whale}
           reaction={hearing.reaction()}
           faces_east={hearing.whale.at.x < game.puzzle.limits.bank.center.x}
+          on.click={game.listen_as(index)}
         />
       }
       for index, buoy in game.singers.buoys key index { <BuoyMarker index={index} buoy={buoy}/> }

@@ -1,4 +1,4 @@
-.whale { --skin: #b4d3e6 }
+.whale { --skin: #b4d3e6; cursor: pointer }
 .whale.reached { --skin: var(--gold) }
 .whale.sleeper { --skin: #6f86ab }
 .whale.woken { --skin: #dc8f8b }

@@ -1,0 +1,24 @@
+section { overflow: hidden }
+.whales { display: grid; grid-template-columns: repeat(auto-fit, minmax(170px, 1fr)); gap: 0; margin: 0; border: 0; box-shadow: none }
+
+.whales :global([role="tab"]) {
+  display: block;
+  height: auto;
+  margin: 0;
+  padding: 8px 14px;
+  border: 0;
+  border-radius: 0;
+  background: #06131f;
+  box-shadow: inset 0 -1px var(--line), 1px 0 var(--line), -1px 0 var(--line);
+}
+
+.whales :global([role="tab"][aria-selected="true"]) { background: none; box-shadow: inset 0 2px var(--ink) }
+
+.forecast { --tone: var(--bad); display: grid; gap: 5px; font-weight: 400; line-height: 1.2; text-align: start }
+.forecast.wanted { --tone: var(--good) }
+.heading { display: flex; align-items: center; gap: 6px; color: var(--ink) }
+.verdict { margin-inline-start: auto; color: var(--tone); font-size: 0.85rem }
+.figures { color: var(--dim); font-size: 0.78rem; font-variant-numeric: tabular-nums }
+.meter { position: relative; height: 5px; border-radius: 3px; background: var(--line) }
+.meter span { display: block; height: 100%; border-radius: inherit; background: var(--tone) }
+.meter::after { content: ""; position: absolute; inset: -3px auto -3px 50%; width: 2px; background: var(--ink) }

@@ -1,0 +1,56 @@
+// A tab for each whale, which says how the call would go there.
+import icons { Icon }
+import widgets/tabs
+import ../game
+import ../rules/hearing { Hearing, Reaction }
+
+pub view ListeningPost() {
+  <section class="panel">
+    <tabs.Tabs
+      id="whales"
+      class="whales"
+      aria-label="Listen as"
+      items={List.filled_by(game.hearings.size, i => Int(i))}
+      selected={game.listener}
+      on.select={game.listen_as(value)}
+    >
+      view label(index) {
+        if game.hearings.get(index) is some(heard) {
+          <Forecast heard={heard} is_chosen={index == game.listener}/>
+        }
+      }
+    </tabs.Tabs>
+  </section>
+}
+
+table forecast(reaction: Reaction) -> Str {
+  :answers                      => "will answer"
+  :keeps_waiting(:too_faint)    => "too faint"
+  :keeps_waiting(:overlapping)  => "notes overlap"
+  :keeps_waiting(:too_many)     => "too many notes"
+  :keeps_waiting(:out_of_order) => "wrong order"
+  :sleeps                       => "will sleep on"
+  :wakes                        => "will wake"
+}
+
+view Forecast(heard: Hearing, is_chosen: Bool) {
+  threshold = heard.whale.role.threshold()
+  (loudness, figures) = match heard.whale.role {
+    :waiting(request) => {
+      faintest = request.faintest(heard.notes)
+      (faintest, "Faintest note {faintest}, needs {threshold}")
+    }
+    :asleep(_) => (heard.peak, "Hears {heard.peak}, wakes over {threshold}")
+  }
+
+  <span class="forecast" class.wanted={heard.reaction().is_wanted()}>
+    <span class="heading">
+      <strong>{heard.whale.name}</strong>
+      if is_chosen { <Icon name={icons.headphones}/> }
+      <span class="verdict">{forecast(heard.reaction())}</span>
+    </span>
+    // The threshold is the notch in the meter's middle.
+    <span class="meter"><span style.width="{min(100, loudness * 50 / threshold)}%"></span></span>
+    <span class="figures">{figures}</span>
+  </span>
+}
