@@ -37,6 +37,8 @@ h1, h2 { font-family: var(--font-heading) }
 
 .panel { background: var(--panel); border: 1px solid var(--line); border-radius: 12px }
 
+.threshold { stroke: var(--gold); stroke-dasharray: 3 4; opacity: 0.75; vector-effect: non-scaling-stroke }
+
 .page { max-width: 1560px; margin: 0 auto; padding: 0 20px 20px }
 
 .game {

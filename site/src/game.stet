@@ -12,6 +12,11 @@ pub live hearings = @puzzle.scene.hearings(@singers)
 
 // The whale at which the player is listening, by its place in the scene.
 pub var listener = 0
+pub live heard = @hearings[@listener]
+
+// The beat that the water and the close-up show.
+pub var beat = 0
+pub live beats = @puzzle.scene.beats(@singers)
 
 var history = undo.History<Choir>.new()
 
@@ -27,12 +32,14 @@ pub fn open(wanted: Int) {
   @number = wanted
   @puzzle = voyage.puzzles[wanted - 1]
   @singers = @puzzle.starting_choir()
-  @listener = 0
+  (@listener, @beat) = (0, 0)
   @history.clear()
   end_gesture()
 }
 
 pub fn listen_as(whale: Int) { @listener = whale }
+
+pub fn look_at(chosen: Int) { @beat = chosen }
 
 pub fn move_buoy(index: Int, to: Point) {
   at = @singers.limits.bank.nearest(to)

@@ -74,6 +74,17 @@ pub fn Hearing.reaction(self) -> Reaction {
   }
 }
 
+pub fn Hearing.samples_in(self, beat: Int) -> [Int] {
+  @samples[beat * beat_ticks..(beat + 1) * beat_ticks]
+}
+
+// How loud the notes are that some buoy sings in this beat, even if they've canceled to nothing.
+pub fn Hearing.notes_sung_in(self, beat: Int) -> List<HeardNote> {
+  @notes.filter(
+    it => it.beat == beat and @arrivals.any(sung => sung.beat == beat and sung.note == it.note)
+  )
+}
+
 pub fn is_solved(hearings: [Hearing]) -> Bool {
   hearings.all(hearing => hearing.reaction().is_wanted())
 }

@@ -22,3 +22,10 @@ section { overflow: hidden }
 .meter { position: relative; height: 5px; border-radius: 3px; background: var(--line) }
 .meter span { display: block; height: 100%; border-radius: inherit; background: var(--tone) }
 .meter::after { content: ""; position: absolute; inset: -3px auto -3px 50%; width: 2px; background: var(--ink) }
+
+.plots { --plot-height: 146px; display: grid; grid-template-columns: minmax(0, 3fr) minmax(0, 7fr); gap: 12px 20px; margin: 0; padding: 8px 14px 10px }
+.plots > div { margin: 0 }
+h3 { margin: 0 0 6px; font-size: 0.8rem; font-weight: 600 }
+h3 small { margin-inline-start: 8px; color: var(--dim); font-size: inherit; font-weight: 400 }
+
+@media (max-width: 600px) { .plots { grid-template-columns: minmax(0, 1fr) } }

@@ -1,6 +1,8 @@
-// A tab for each whale, which says how the call would go there.
+// A tab for each whale, which says how the call would go there, and pictures of what it hears.
 import icons { Icon }
 import widgets/tabs
+import ./beats { Beats }
+import ./lanes { Lanes }
 import ../game
 import ../rules/hearing { Hearing, Reaction }
 
@@ -20,6 +22,20 @@ pub view ListeningPost() {
         }
       }
     </tabs.Tabs>
+    <tabs.Panel id="whales" class="plots">
+      <div>
+        <h3>
+          "The whole call" if game.beats > 1 { <small>"Pick a beat to see it."</small> }
+        </h3>
+        <Beats heard={game.heard}/>
+      </div>
+      <div>
+        <h3>
+          "The arrivals, close up" <small>"Crest on crest adds up. Crest on trough cancels."</small>
+        </h3>
+        <Lanes heard={game.heard}/>
+      </div>
+    </tabs.Panel>
   </section>
 }
 

@@ -17,7 +17,7 @@ table glow(note: Note) -> Color {
   :high   => Color { red: 215.0, green: 75.0, blue: 160.0 }
 }
 
-live layers = field.layers(game.puzzle.scene, game.singers.buoys, 0)
+live layers = field.layers(game.puzzle.scene, game.singers.buoys, game.beat)
 
 pub view Water() {
   <canvas
