@@ -1,9 +1,13 @@
 import widgets/tooltips
+import ./speaker { BrowserSpeaker, Speaker }
+import ./views/transport { Transport }
 import ./views/brief { Brief }
 import ./views/chart { Chart }
 import ./views/controls { Controls }
 import ./views/listening_post { ListeningPost }
 import ./views/masthead { Masthead }
+
+with Speaker = BrowserSpeaker {}
 
 view Page() {
   <div class="page dark">
@@ -11,7 +15,7 @@ view Page() {
     <main class="game">
       <Brief/>
       <div class="sea"><Chart/><ListeningPost/></div>
-      <div class="desk"><Controls/></div>
+      <div class="desk"><Transport/><Controls/></div>
     </main>
     <tooltips.Tooltips/>
   </div>

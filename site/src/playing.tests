@@ -1,5 +1,6 @@
 // What the page tests share.
 import test_tabs { BrowserTab, css, open_blank_tab }
+import ./speaker { Speaker }
 
 // The water is painted on every frame, so fewer frames make for quicker tests.
 pub fn open_puzzle(number: Int) -> BrowserTab {
@@ -14,3 +15,13 @@ pub fn open_puzzle(number: Int) -> BrowserTab {
 pub fn point(tab: BrowserTab, x: F64, y: F64) { tab.point_at(css("#chart"), x, y) }
 
 pub fn readings(tab: BrowserTab) -> List<Text> { tab.texts(css(".reading")) }
+
+// It makes no sound. A test reads what it was asked to play from `Speaker.play.calls`.
+pub data SilentSpeaker {}
+
+pub SilentSpeaker is Speaker {
+  fn wake(self) {}
+  fn play(self, _samples: [Int], _repeats: Bool) {}
+  fn swap(self, _samples: [Int]) {}
+  fn stop(self) {}
+}

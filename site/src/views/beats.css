@@ -1,4 +1,4 @@
-.beats { display: grid; grid-auto-columns: minmax(0, 1fr); grid-auto-flow: column; gap: 4px; height: var(--plot-height) }
+.beats { position: relative; display: grid; grid-auto-columns: minmax(0, 1fr); grid-auto-flow: column; gap: 4px; height: var(--plot-height) }
 
 .beat {
   display: grid;
@@ -19,3 +19,4 @@ svg { width: 100%; height: 100% }
 polygon { fill: var(--note, var(--dim)); stroke: var(--note, var(--dim)); vector-effect: non-scaling-stroke }
 .caption { display: grid; place-content: center; line-height: 1.15; text-align: center; white-space: normal }
 .caption span { color: var(--note, var(--dim)) }
+.playhead { position: absolute; inset-block: 0; width: 1.5px; background: var(--ink); pointer-events: none }

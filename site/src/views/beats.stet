@@ -1,5 +1,6 @@
 // The whole call as the listener hears it, with a button for each beat.
 import ../game
+import ../playback
 import ../rules/ear
 import ../rules/hearing { Hearing }
 import ../rules/song { beat_ticks }
@@ -8,7 +9,14 @@ import ../rules/traces
 pub view Beats(heard: Hearing) {
   <div class="beats">
     for beat in 0..game.beats { <Beat heard={heard} beat={beat}/> }
+    <Playhead ticks={heard.samples.size}/>
   </div>
+}
+
+view Playhead(ticks: Int) {
+  tick = playback.playhead else return
+
+  <span class="playhead" style.left="{100.0 * F64(tick) / F64(ticks)}%"></span>
 }
 
 view Beat(heard: Hearing, beat: Int) {
