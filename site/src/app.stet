@@ -1,5 +1,6 @@
 import widgets/tooltips
 import ./speaker { BrowserSpeaker, Speaker }
+import ./views/outcome { Outcome }
 import ./views/transport { Transport }
 import ./views/brief { Brief }
 import ./views/chart { Chart }
@@ -15,7 +16,7 @@ view Page() {
     <main class="game">
       <Brief/>
       <div class="sea"><Chart/><ListeningPost/></div>
-      <div class="desk"><Transport/><Controls/></div>
+      <div class="desk"><Transport/><Outcome/><Controls/></div>
     </main>
     <tooltips.Tooltips/>
   </div>

@@ -1,4 +1,4 @@
-import test_tabs { css, wait }
+import test_tabs { BrowserTab, css, wait }
 import ./playing { SilentSpeaker, open_puzzle }
 import ./rules/ear
 import ./rules/voyage
@@ -37,4 +37,53 @@ test "listening ends at a second press, or in another puzzle" {
   stops = Speaker.stop.calls.size
   tab.click(each("Listen as Luna", "Puzzle 7"))
   expect Speaker.stop.calls.size > stops and tab.count(css(".playhead")) == 0
+}
+
+fn outcome(tab: BrowserTab) -> Text { tab.texts(css("#outcome"))[0] }
+
+test "a call that comes together is heard, and then answered" {
+  tab = open_puzzle(1)
+  tab.type("Delay of B", "41")
+  expect outcome(tab) == "That should do it. Sing the call!"
+  tab.click("Sing the call")
+  wait(1700ms)
+  expect outcome(tab) == "This is what Luna hears." and tab.count(css(".answer")) == 0
+  expect ear.notes_in(Speaker.play.calls[0].args.samples)[1].loudness == 91
+  wait(600ms)
+  expect outcome(tab) == "Luna answers! Nobody wakes." and tab.count(css(".answer")) == 1
+  expect Speaker.play.calls.map(call => call.args.repeats) == [false, false]
+  tab.click("Next")
+  expect tab.is_visible("Company") and tab.count(css(".answer")) == 0
+}
+
+test "an answer isn't enough if a neighbor wakes, and nor is silence" {
+  (control, setting, expected) = each(
+    ("Delay of B", "35", "Luna answers! Barnaby wakes up."),
+    ("Delay of B", "16", "Luna can't hear every note. Barnaby wakes up."),
+    ("Volume of B", "70", "Luna can't hear every note. Nobody wakes."),
+  )
+  tab = open_puzzle(1)
+  tab.type("Delay of B", "41")
+  tab.type(control, setting)
+  tab.click("Sing the call")
+  wait(2300ms)
+  expect outcome(tab) == expected and not tab.is_visible("Next")
+}
+
+test "a call that's stopped or changed on its way isn't judged" {
+  tab = open_puzzle(1)
+  tab.type("Delay of B", "40")
+  tab.click("Sing the call")
+  wait(1700ms)
+  tab.click(each("Stop", "Delay of B, more", "Listen as Luna"))
+  wait(1s)
+  expect outcome(tab) == "That should do it. Sing the call!" and not tab.is_visible("Next")
+}
+
+test "the player can move to another whale in the middle of the call" {
+  tab = open_puzzle(1)
+  tab.click("Sing the call")
+  wait(1600ms)
+  tab.click(css(".whale .name", text: "Barnaby"))
+  expect ear.peak(last_swap()) == 106 and outcome(tab) == "This is what Barnaby hears."
 }

@@ -20,3 +20,13 @@
 .buoy text { fill: var(--night); font-size: 11.5px; font-weight: 700; text-anchor: middle }
 
 @media (max-width: 600px) { .buoy > * { scale: 1.7 } }
+
+.answer { fill: none; stroke: var(--gold); pointer-events: none; transition: opacity 2s }
+.answer circle { stroke-width: 2.5; vector-effect: non-scaling-stroke }
+.answer.ended { opacity: 0 }
+
+@media (prefers-reduced-motion: no-preference) {
+  .answer circle { animation: ring 2.5s ease-out infinite backwards }
+}
+
+@keyframes ring { from { scale: 0 } to { scale: 7; opacity: 0 } }

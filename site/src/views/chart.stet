@@ -1,6 +1,8 @@
 // The chart of the sea, with its sandbank, whales and buoys.
 import ../dragging
 import ../game
+import ../playback
+import ../rules/hearing { Hearing, Reaction }
 import ../rules/choir { Buoy, letter }
 import ../rules/sea { Point }
 import ./scenery { CliffFace, Sandbank }
@@ -21,20 +23,35 @@ pub view Chart() {
     >
       <Sandbank bank={game.puzzle.limits.bank}/>
       if game.puzzle.scene.cliff is some(cliff) { <CliffFace cliff={cliff}/> }
-      for index, hearing in game.hearings key hearing.whale.name {
+      for index, heard in game.hearings key heard.whale.name {
         if index == game.listener {
-          <circle class="listener" cx={hearing.whale.at.x} cy={hearing.whale.at.y} r="25"/>
+          <circle class="listener" cx={heard.whale.at.x} cy={heard.whale.at.y} r="25"/>
         }
+        if playback.has_outcome and heard.reaction() == :answers { <Answer at={heard.whale.at}/> }
         <WhaleFigure
-          whale={hearing.whale}
-          reaction={hearing.reaction()}
-          faces_east={hearing.whale.at.x < game.puzzle.limits.bank.center.x}
+          whale={heard.whale}
+          reaction={shown_reaction(heard)}
+          faces_east={heard.whale.at.x < game.puzzle.limits.bank.center.x}
           on.click={game.listen_as(index)}
         />
       }
       for index, buoy in game.singers.buoys key index { <BuoyMarker index={index} buoy={buoy}/> }
     </svg>
   </div>
+}
+
+// A whale shows what it would do, except while the call is on its way.
+fn shown_reaction(heard: Hearing) -> Reaction {
+  if not playback.is_singing { return heard.reaction() }
+  if heard.whale.role is :asleep(_) { :sleeps } else { :keeps_waiting(:too_faint) }
+}
+
+view Answer(at: Point) {
+  <g class="answer" class.ended={playback.stage == :finished} transform="translate({at.x} {at.y})">
+    for ring in 0..5 {
+      <circle r={34 + 9 * ring} style.animation-delay="{ring * 500}ms"/>
+    }
+  </g>
 }
 
 table direction(key: Str) -> (F64, F64)? {

@@ -4,13 +4,15 @@ import ../game
 import ../playback
 
 pub view Transport() {
-  live is_listening = playback.stage == :listening
-
   <div class="transport">
-    <button
-      aria-pressed={@is_listening}
-      on.click={if @is_listening { playback.stop() } else { playback.listen() }}
-    >
+    <button class="primary" on.click={playback.toggle_singing()}>
+      if playback.is_singing {
+        <Icon name={icons.square}/>"Stop"
+      } else {
+        <Icon name={icons.audio_lines}/>"Sing the call"
+      }
+    </button>
+    <button aria-pressed={playback.stage == :listening} on.click={playback.toggle_listening()}>
       <Icon name={icons.headphones}/>"Listen as {game.heard.whale.name}"
     </button>
   </div>

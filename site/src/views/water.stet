@@ -1,6 +1,7 @@
 // The water, which glows in a note's color wherever that note is loud.
 import browser
 import ../game
+import ../playback
 import ../rules/field { Layer, columns, rows }
 import ../rules/song { Note }
 
@@ -17,7 +18,8 @@ table glow(note: Note) -> Color {
   :high   => Color { red: 215.0, green: 75.0, blue: 160.0 }
 }
 
-live layers = field.layers(game.puzzle.scene, game.singers.buoys, game.beat)
+live layers =
+  field.layers(game.puzzle.scene, game.singers.buoys, playback.lit_beat, age: playback.spread)
 
 pub view Water() {
   <canvas
