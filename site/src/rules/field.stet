@@ -3,7 +3,7 @@
 import ./arrivals { strength }
 import ./choir { Buoy }
 import ./hearing { Scene }
-import ./sea { Point, Route }
+import ./sea { Route }
 import ./song { Note, crest }
 
 pub const cell_size = 3
@@ -40,18 +40,29 @@ pub fn layers(scene: Scene, buoys: [Buoy], beat: Int, age: Int = song.beat_ticks
 }
 
 fn Layer.add(edit self, buoy: Buoy, route: Route, age: Int) {
-  (source_x, source_y) = route.source(buoy.at)
-  for cell in 0..columns * rows {
-    at = center_of(cell)
-    distance = sea.length_of(at.x - source_x, at.y - source_y)
-    lag = buoy.delay + distance
-    if lag > age { continue }
-    scale = F64(strength(buoy.volume, route, distance)) / F64(10 * crest)
-    @cosines[cell] += scale * F64(@note.cosine_at(lag))
-    @sines[cell] += scale * F64(@note.sine_at(lag))
+  (x, y) = route.source(buoy.at)
+  waves = waves_by_distance(@note, buoy, route, age)
+  for row in 0..rows {
+    for column in 0..columns {
+      wave = waves[sea.length_of(middle_of(column) - x, middle_of(row) - y)]
+      @cosines[row * columns + column] += wave.0
+      @sines[row * columns + column] += wave.1
+    }
   }
 }
 
-pub fn center_of(cell: Int) -> Point {
-  Point(cell % columns * cell_size + cell_size / 2, cell / columns * cell_size + cell_size / 2)
+// There are far fewer distances than cells, so each one's wave is worked out just once.
+fn waves_by_distance(note: Note, buoy: Buoy, route: Route, age: Int) -> List<(F64, F64)> {
+  List.filled_by(sea.longest_route + 1, distance => {
+    lag = buoy.delay + distance
+    scale = if lag > age {
+      0.0
+    } else {
+      F64(strength(buoy.volume, route, distance)) / F64(10 * crest)
+    }
+
+    (scale * F64(note.cosine_at(lag)), scale * F64(note.sine_at(lag)))
+  })
 }
+
+fn middle_of(row_or_column: Int) -> Int { row_or_column * cell_size + cell_size / 2 }

@@ -1,5 +1,8 @@
 import ./hearing { Whale }
+import ./sea { Point }
 import ./voyage
+
+fn center_of(cell: Int) -> Point { Point(middle_of(cell % columns), middle_of(cell / columns)) }
 
 test "the chart's light agrees with what a whale would hear there" {
   puzzle = voyage.puzzles[each(0..10)]

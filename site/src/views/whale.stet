@@ -11,6 +11,7 @@ const fin = "M15 8C17 18 24 25 34 27C33 19 29 12 24 7"
 pub view WhaleFigure(whale: Whale, reaction: Reaction, faces_east: Bool, ...g) {
   <g
     class="whale"
+    role="presentation"
     class.sleeper={whale.role is :asleep(_)}
     class.woken={reaction == :wakes}
     class.reached={reaction == :answers}
