@@ -1,12 +1,13 @@
 // The puzzle that's open, and what the player has done with it.
 import extra/undo
+import ./logbook
 import ./rules/choir { Buoy, Choir }
 import ./rules/sea { Point }
 import ./rules/voyage
 
-pub var number = 1
-pub var puzzle = voyage.puzzles[0]
-pub var singers = voyage.puzzles[0].starting_choir()
+pub var number = logbook.last_opened().clamp(1, voyage.puzzles.size)
+pub live puzzle = voyage.puzzles[@number - 1]
+pub var singers = remembered_choir()
 
 pub live hearings = @puzzle.scene.hearings(@singers)
 
@@ -30,11 +31,22 @@ pub live can_redo = @history.can_redo()
 pub fn open(wanted: Int) {
   if wanted == @number { return }
   @number = wanted
-  @puzzle = voyage.puzzles[wanted - 1]
-  @singers = @puzzle.starting_choir()
+  @singers = remembered_choir()
   (@listener, @beat) = (0, 0)
   @history.clear()
   end_gesture()
+  logbook.record_opening(wanted)
+}
+
+fn remembered_choir() -> Choir {
+  buoys = logbook.buoys_in(@number) else return @puzzle.starting_choir()
+  Choir.of(@puzzle.limits, buoys) else @puzzle.starting_choir()
+}
+
+task remember_buoys {
+  restart on @singers
+
+  if @singers != remembered_choir() { logbook.record_buoys(@number, @singers.buoys) }
 }
 
 pub fn listen_as(whale: Int) { @listener = whale }

@@ -1,5 +1,7 @@
 // What's being played, and how far it has got.
 import ./game
+import ./logbook
+import ./rules/hearing
 import ./rules/song { beat_ticks, ticks_per_ms }
 import ./rules/voices
 import ./speaker { Speaker }
@@ -52,6 +54,7 @@ pub action sing() {
   enter(:calling)
   await play_through(game.heard.samples)
   enter(:replying)
+  if hearing.is_solved(game.hearings) { logbook.record_solved(game.number) }
   await play_through(voices.replies(game.hearings))
   enter(:finished)
 }

@@ -1,4 +1,5 @@
 // The player's buoys, and the limits that a puzzle puts on them.
+import json { Json }
 import math { tau }
 import ./sea { Point }
 
@@ -14,6 +15,7 @@ pub type Radius = Int where 10 <= it <= 180
 
 // A buoy waits for `rests` whole beats and `delay` more ticks, and then sings the call.
 pub data Buoy { at: Point, delay: Delay = 0, volume: Volume = 100, rests: Rests = 0 }
+pub Buoy is Json
 
 // The round sandbank, which is the only place that's shallow enough to moor in.
 pub data Bank { center: Point, radius: Radius }

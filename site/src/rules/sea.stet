@@ -1,4 +1,5 @@
 // The sea, seen from above. Sound crosses one unit of it in one tick, so a distance is also a time.
+import json { Json }
 
 pub const width = 720
 pub const height = 360
@@ -9,6 +10,7 @@ pub const cliff_depth = 30
 pub type X = Int where 0 <= it <= width
 pub type Y = Int where 0 <= it <= height
 pub data Point { x: X, y: Y }
+pub Point is Json
 
 // No route is longer than this, even by way of a cliff.
 pub const longest_route = 1500

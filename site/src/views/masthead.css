@@ -15,3 +15,5 @@ nav { display: flex; flex-wrap: wrap; gap: 4px }
 
 .stop:hover { color: var(--ink); border-color: var(--dim) }
 .stop[aria-current] { background: var(--ink); color: var(--night) }
+.stop.solved { border-color: var(--gold); color: var(--gold) }
+.stop.solved[aria-current] { background: var(--gold); color: var(--night) }

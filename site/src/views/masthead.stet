@@ -1,4 +1,5 @@
 import ../game
+import ../logbook
 import ../rules/voyage
 
 pub view Masthead() {
@@ -10,7 +11,8 @@ pub view Masthead() {
         <button
           class="stop"
           aria-label="Puzzle {number}"
-          title={puzzle.title}
+          class.solved={logbook.is_solved(number)}
+          data-tip="{puzzle.title}{if logbook.is_solved(number) { ", solved" } else { "" }}"
           aria-current={if game.number == number { "step" }}
           on.click={game.open(number)}
         >

@@ -1,0 +1,44 @@
+import test_tabs { css, wait }
+import ./playing { open_puzzle, readings }
+
+with test_tabs
+
+test "each puzzle keeps its own buoys, even after a reload" {
+  tab = open_puzzle(1)
+  tab.type("Delay of B", "33")
+  tab.click("Puzzle 2")
+  tab.type("Volume of A", "70")
+  tab.reload()
+  expect readings(tab) == ["0.00 ms", "70%"]
+  tab.click("Puzzle 1")
+  expect readings(tab) == ["0.00 ms", "100%", "1.65 ms", "100%"]
+}
+
+test "a puzzle is marked as solved only once the right call has been sung" {
+  tab = open_puzzle(1)
+  for delay in ["35", "41"] {
+    tab.type("Delay of B", delay)
+    expect tab.count(css(".solved")) == 0
+    tab.click("Sing the call")
+    wait(2300ms)
+  }
+
+  tab.reload()
+  expect tab.texts(css(".solved")) == ["1"]
+}
+
+test "a logbook that makes no sense is ignored" {
+  tab = open_puzzle(1)
+  off_the_bank = `{"buoys":{"1":[{"at":{"x":590,"y":110},"delay":0,"volume":9,"rests":0}]}}`
+  tab.store(:local, "logbook", each(off_the_bank, `{"last_opened":-4}`, "whale"))
+  tab.reload()
+  expect readings(tab) == ["0.00 ms", "100%", "0.80 ms", "100%"]
+}
+
+test "the game goes on when nothing can be saved" {
+  tab = open_puzzle(1)
+  tab.set_storage_full(true)
+  tab.click("Puzzle 2")
+  tab.type("Volume of A", "70")
+  expect readings(tab) == ["0.00 ms", "70%"]
+}
