@@ -2,11 +2,20 @@
 import extra/undo
 import ./logbook
 import ./rules/choir { Buoy, Choir }
+import ./rules/open_sea
 import ./rules/sea { Point }
 import ./rules/voyage
 
-pub var number = logbook.last_opened().clamp(1, voyage.puzzles.size)
-pub live puzzle = voyage.puzzles[@number - 1]
+// The voyage's puzzles are numbered from 1, and the open sea's carry on from them.
+pub var number = max(1, logbook.last_opened())
+pub live is_open_sea = @number > voyage.puzzles.size
+
+pub live puzzle = if @is_open_sea {
+  open_sea.numbered(@number - voyage.puzzles.size)
+} else {
+  voyage.puzzles[@number - 1]
+}
+
 pub var singers = remembered_choir()
 
 pub live hearings = @puzzle.scene.hearings(@singers)
@@ -36,6 +45,13 @@ pub fn open(wanted: Int) {
   @history.clear()
   end_gesture()
   logbook.record_opening(wanted)
+}
+
+// Goes to the next puzzle of the open sea that hasn't been solved.
+pub fn sail_on() {
+  var next = max(@number, voyage.puzzles.size) + 1
+  while logbook.is_solved(next) { next += 1 }
+  open(next)
 }
 
 fn remembered_choir() -> Choir {

@@ -41,3 +41,13 @@ test "Undo doesn't bring back another puzzle's buoys" {
   tab.click("Puzzle 2")
   expect tab.is_disabled("Undo")
 }
+
+test "the open sea has a new puzzle at each press, and passes over solved ones" {
+  tab = open_puzzle(1)
+  tab.store(:local, "logbook", `{"solved":[12]}`)
+  tab.click("Open sea")
+  expect tab.is_visible("Open sea 1") and tab.count(css(".whale")) == 3
+  tab.click("Open sea")
+  tab.reload()
+  expect tab.is_visible("Open sea 3")
+}

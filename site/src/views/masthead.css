@@ -17,3 +17,4 @@ nav { display: flex; flex-wrap: wrap; gap: 4px }
 .stop[aria-current] { background: var(--ink); color: var(--night) }
 .stop.solved { border-color: var(--gold); color: var(--gold) }
 .stop.solved[aria-current] { background: var(--gold); color: var(--night) }
+.open-sea { padding-inline: 12px }

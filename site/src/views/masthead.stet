@@ -19,6 +19,15 @@ pub view Masthead() {
           "{number}"
         </button>
       }
+      <button
+        class="stop open-sea"
+        class.solved={game.is_open_sea and logbook.is_solved(game.number)}
+        aria-current={if game.is_open_sea { "step" }}
+        data-tip="A new puzzle at each press"
+        on.click={game.sail_on()}
+      >
+        "Open sea"
+      </button>
     </nav>
   </header>
 }

@@ -3,7 +3,6 @@ import icons { Icon }
 import ../game
 import ../playback
 import ../rules/hearing { Hearing, Reaction }
-import ../rules/voyage
 
 pub view Outcome() {
   live is_right = hearing.is_solved(game.hearings)
@@ -25,7 +24,7 @@ pub view Outcome() {
         :quiet => "Bright water is loud, and dark water is quiet. Turn your sound on."
       }
     </p>
-    if @is_won and game.number < voyage.puzzles.size {
+    if @is_won {
       <button class="small" on.click={game.open(game.number + 1)}>
         "Next"<Icon name={icons.arrow_right}/>
       </button>
