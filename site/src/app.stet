@@ -1,4 +1,5 @@
 import widgets/tooltips
+import ./commands
 import ./speaker { BrowserSpeaker, Speaker }
 import ./views/outcome { Outcome }
 import ./views/transport { Transport }
@@ -11,7 +12,7 @@ import ./views/masthead { Masthead }
 with Speaker = BrowserSpeaker {}
 
 view Page() {
-  <div class="page dark">
+  <div class="page dark" on.keydown={commands.press(event)}>
     <Masthead/>
     <main class="game">
       <Brief/>

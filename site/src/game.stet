@@ -95,6 +95,8 @@ pub fn haul_in() { change(none, (edit it) => it.haul_in()) }
 
 pub fn start_over() { replace_with(@puzzle.starting_choir(), none) }
 
+pub fn show_solution() { replace_with(@puzzle.solving_choir(), none) }
+
 pub fn end_gesture() { @gesture = none }
 
 pub fn step_back() {

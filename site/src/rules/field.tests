@@ -6,7 +6,7 @@ fn center_of(cell: Int) -> Point { Point(middle_of(cell % columns), middle_of(ce
 
 test "the chart's light agrees with what a whale would hear there" {
   puzzle = voyage.puzzles[each(0..10)]
-  singers = choir.Choir.of(puzzle.limits, puzzle.solution) else panic("the solution is allowed")
+  singers = puzzle.solving_choir()
   for beat in 0..puzzle.scene.beats(singers) {
     lit = layers(puzzle.scene, singers.buoys, beat)
     for cell in 0..columns * rows by 1013 {

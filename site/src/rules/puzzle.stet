@@ -16,6 +16,10 @@ pub fn Puzzle.starting_choir(self) -> Choir {
   Choir.of(@limits, @start) else panic("a puzzle's first buoys break its limits")
 }
 
+pub fn Puzzle.solving_choir(self) -> Choir {
+  Choir.of(@limits, @solution) else panic("a puzzle's solution breaks its limits")
+}
+
 pub fn Puzzle.is_solved_by(self, buoys: [Buoy]) -> Bool {
   choir = Choir.of(@limits, buoys) else return false
   hearing.is_solved(@scene.hearings(choir))

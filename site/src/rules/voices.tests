@@ -13,7 +13,7 @@ test "a whale sings its tune back" {
 
 test "no answer is loud enough to be clipped, and each dies away" {
   puzzle = voyage.puzzles[each(0..10)]
-  singers = choir.Choir.of(puzzle.limits, puzzle.solution) else panic("the solution is allowed")
+  singers = puzzle.solving_choir()
   sound = replies(puzzle.scene.hearings(singers))
   expect 100 < ear.peak(sound) < 500
   expect ear.peak(sound[sound.size - 100..]) <= 1

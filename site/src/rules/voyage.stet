@@ -202,8 +202,8 @@ const backward = Puzzle {
 const nursery = Puzzle {
   title: "The nursery",
   brief: "Three calves have only just dropped off, and Mira is out beyond them. Call her home.",
-  hint: "Quiet two calves with one pair. Then copy that pair a little way off, and delay the "
-    + "copy so that it cancels the first at the third calf.",
+  hint: "Add the buoys one at a time. Listen as whichever calf hears the most, and delay each new "
+    + "buoy until its crests fall in the troughs of what's already there.",
   scene: Scene {
     call: [:low, :middle],
     cliff: :north,

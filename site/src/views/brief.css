@@ -1,4 +1,5 @@
 section { display: grid; gap: 8px }
+header { display: flex; align-items: center; justify-content: space-between }
 h2 { margin: 0; font-size: 1.45rem; font-weight: 500; color: var(--gold) }
 p { margin: 0; line-height: 1.45 }
 dl { display: grid; grid-template-columns: auto 1fr; align-items: center; gap: 4px 10px; margin: 0 }

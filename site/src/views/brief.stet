@@ -1,11 +1,12 @@
 import ../game
 import ../rules/song { Note }
+import ./help { Hint }
 
 pub view Brief() {
   live called = game.puzzle.scene.whales[0]
 
   <section class="brief">
-    <h2>{game.puzzle.title}</h2>
+    <header><h2>{game.puzzle.title}</h2><Hint/></header>
     <p>{game.puzzle.brief}</p>
     <dl>
       <dt>"Each buoy sings"</dt>

@@ -1,10 +1,12 @@
 import ../game
 import ../logbook
 import ../rules/voyage
+import ./help { HowToPlay }
 
 pub view Masthead() {
   <header>
     <h1>"Calling One Whale"</h1>
+    <HowToPlay/>
     <nav aria-label="Puzzles">
       for index, puzzle in voyage.puzzles key index {
         number = index + 1

@@ -1,0 +1,57 @@
+// The dialogs that explain the game, and give a puzzle away.
+import icons { Icon }
+import widgets/dialog
+import widgets/shortcuts
+import ../commands
+import ../game
+
+pub view HowToPlay() {
+  var is_open = false
+
+  <button class="small ghost" on.click={@is_open = true}>"How to play"</button>
+  if @is_open {
+    <dialog.Dialog class="guide" aria-label="How to play" on.close={@is_open = false}>
+      <h2 tabindex="-1" autofocus>"Call one whale, and wake no others"</h2>
+      <p>"Sounds that arrive in step add up, and sounds that arrive out of step cancel."</p>
+      <ol>
+        <li>
+          <b>"Moor the buoys. "</b>
+          "Drag them about the sandbank, and give each a delay and a volume."
+        </li>
+        <li>
+          <b>"Listen as any whale. "</b>
+          "You hear just what it does. In the close-up, a dot marks the middle of each " "arrival, and the faint waves are echoes."
+        </li>
+        <li>
+          <b>"Sing the call. "</b>
+          "The waiting whale answers if the notes that reach its dashed line are its tune, " "in order and with no others. A sleeper wakes if anything crosses its line."
+        </li>
+      </ol>
+      <shortcuts.Sheet commands={commands.all}/>
+      <footer><button class="primary" on.click={@is_open = false}>"Dive in"</button></footer>
+    </dialog.Dialog>
+  }
+}
+
+pub view Hint() {
+  var is_open = false
+
+  fn give_away() {
+    game.show_solution()
+    @is_open = false
+  }
+
+  <button class="small ghost" on.click={@is_open = true}>
+    <Icon name={icons.lightbulb}/>"Hint"
+  </button>
+  if @is_open {
+    <dialog.Dialog aria-label="A hint" on.close={@is_open = false}>
+      <h2>"A hint"</h2>
+      <p>{game.puzzle.hint}</p>
+      <footer>
+        <button class="ghost" on.click={give_away()}>"Show me a solution"</button>
+        <button class="primary" autofocus on.click={@is_open = false}>"I'll try that"</button>
+      </footer>
+    </dialog.Dialog>
+  }
+}
