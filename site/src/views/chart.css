@@ -11,6 +11,9 @@
 
 .listener { fill: #ffffff14; stroke: #fff; stroke-width: 1.2; stroke-dasharray: 4 3 }
 
+.front { fill: none; stroke: var(--buoy); stroke-width: 2; pointer-events: none }
+.front.reflected { stroke-dasharray: 5 4 }
+
 .buoy { cursor: grab; outline: none }
 .buoy:active { cursor: grabbing }
 .buoy:hover .grip { fill-opacity: 0.4 }
@@ -18,6 +21,8 @@
 .buoy .grip { fill: var(--buoy); fill-opacity: 0.16 }
 .buoy .float { fill: var(--buoy); stroke: var(--night); stroke-width: 2 }
 .buoy text { fill: var(--night); font-size: 11.5px; font-weight: 700; text-anchor: middle }
+.buoy.silent .float { fill: var(--night); stroke: var(--buoy) }
+.buoy.silent text { fill: var(--buoy) }
 
 @media (max-width: 600px) { .buoy > * { scale: 1.7 } }
 

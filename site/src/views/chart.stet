@@ -22,6 +22,7 @@ pub view Chart() {
       on.pointercancel={dragging.release(event)}
     >
       <Sandbank bank={game.puzzle.limits.bank}/>
+      if playback.stage == :spreading { <Wavefronts/> }
       if game.puzzle.scene.cliff is some(cliff) { <CliffFace cliff={cliff}/> }
       for index, heard in game.hearings key heard.whale.name {
         if index == game.listener {
@@ -44,6 +45,28 @@ pub view Chart() {
 fn shown_reaction(heard: Hearing) -> Reaction {
   if not playback.is_singing { return heard.reaction() }
   if heard.whale.role is :asleep(_) { :sleeps } else { :keeps_waiting(:too_faint) }
+}
+
+// An echo's front is centered behind the cliff, which hides it until the call has got that far.
+view Wavefronts() {
+  for index, buoy in game.singers.buoys key index {
+    radius = playback.spread - buoy.delay
+    if radius <= 0 or not is_sounding(buoy) { continue }
+    for i, route in sea.routes(game.puzzle.scene.cliff) key i {
+      (x, y) = route.source(buoy.at)
+      <circle
+        class="front buoy-{index}"
+        class.reflected={route is :echo(_)}
+        cx={x}
+        cy={y}
+        r={radius}
+      />
+    }
+  }
+}
+
+fn is_sounding(buoy: Buoy) -> Bool {
+  buoy.volume > 0 and 0 <= playback.lit_beat - buoy.rests < game.puzzle.scene.call.size
 }
 
 view Answer(at: Point) {
@@ -74,6 +97,7 @@ view BuoyMarker(index: Int, buoy: Buoy) {
 
   <g
     class="buoy buoy-{index}"
+    class.silent={not is_sounding(buoy)}
     aria-label="Buoy {letter(index)}"
     role="button"
     tabindex="0"

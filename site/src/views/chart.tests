@@ -1,0 +1,30 @@
+import test_tabs { css, wait }
+import ../playing { open_puzzle }
+
+with test_tabs
+
+test "the call spreads from its buoy, and from the buoy's image in the cliff" {
+  tab = open_puzzle(6)
+  tab.type("Delay of A", "100")
+  tab.click("Sing the call")
+  expect tab.count(css(".front")) == 0
+  wait(900ms)
+  expect tab.attribute(css(".front:not(.reflected)"), "cx") == "170"
+  expect tab.attribute(css(".front.reflected"), "cx") == "1210"
+
+  // In slow motion that is 600 ticks, of which the buoy waited for 100.
+  expect tab.attribute(css(".front.reflected"), "r") == "500"
+}
+
+test "the water and the buoys show the beat that's picked" {
+  tab = open_puzzle(9)
+  tab.type("Rest of B", "2")
+  scale = tab.bounding_box(css("#water")).width / 720.0
+  (beat, silent, is_high) =
+    each(("#beat-1", "B", false), ("#beat-2", "B", true), ("#beat-3", "A", false))
+  tab.click(css(beat))
+  wait(200ms)
+  color = tab.color_at(css("#water"), 200.0 * scale, 180.0 * scale)
+  expect (color.r > color.g) == is_high
+  expect tab.texts(css(".buoy.silent")) == [silent]
+}
