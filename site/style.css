@@ -22,6 +22,7 @@
   --card: var(--panel);
   --popover: var(--panel);
   --border: var(--line);
+  --muted-foreground: var(--dim);
 }
 
 h1, h2 { font-family: var(--font-heading) }
@@ -39,7 +40,8 @@ h1, h2 { font-family: var(--font-heading) }
 
 .threshold { stroke: var(--gold); stroke-dasharray: 3 4; opacity: 0.75; vector-effect: non-scaling-stroke }
 
-.page { max-width: 1560px; margin: 0 auto; padding: 0 20px 20px }
+/* The chart is twice as wide as it's high, so this width lets the plots fit under it. */
+.page { max-width: max(1040px, 2 * (100dvh - 325px) + 410px); margin: 0 auto; padding: 0 20px 10px }
 
 .game {
   display: grid;
@@ -54,6 +56,6 @@ h1, h2 { font-family: var(--font-heading) }
 
 @media (max-width: 900px) {
   .page { padding: 0 10px 16px }
-  .game { display: flex; flex-direction: column; align-items: stretch }
+  .game { display: flex; flex-direction: column; align-items: stretch; gap: 8px }
   .game > .sea { display: contents }
 }

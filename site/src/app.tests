@@ -1,4 +1,5 @@
 import test_tabs { css, open_tab, wait }
+import ./playing { open_puzzle, readings }
 
 with test_tabs
 
@@ -23,4 +24,25 @@ test "at first the water is bright at Barnaby, and dark at Luna" {
   scale = tab.bounding_box(css("#water")).width / 720.0
   expect tab.color_at(css("#water"), 470.0 * scale, 285.0 * scale).g > 80
   expect tab.color_at(css("#water"), 600.0 * scale, 110.0 * scale).g < 20
+}
+
+test "the busiest puzzles fit a phone" {
+  tab = open_puzzle(each(8, 10))
+  tab.click("Moor C")
+  tab.click("Moor D")
+  tab.resize(360, 740)
+  expect not tab.overflows_horizontally(css("html"))
+}
+
+test "a double click on Moor leaves the new buoy as it came" {
+  tab = open_puzzle(2)
+  tab.double_click("Moor B")
+  expect readings(tab) == ["0.00 ms", "100%", "0.00 ms", "100%"]
+}
+
+test "random play doesn't break the page" {
+  set_time_limit(120s)
+  tab = open_puzzle(each(1, 8, 10))
+  tab.set_frame_rate(2)
+  tab.run_random_steps(40)
 }

@@ -113,8 +113,8 @@ const the_cliff = Puzzle {
 
 const against_the_wall = Puzzle {
   title: "Against the wall",
-  brief: "Maud is hard of hearing, so she waits by the cliff. It will take three buoys and "
-    + "their echoes to reach her.",
+  brief: "Maud is hard of hearing, so she waits by the cliff, where the echoes can help. You have "
+    + "three buoys to reach her with.",
   hint: "Each buoy's echo lags by nearly the same time at Maud, so line up the three direct "
     + "arrivals. A row of buoys that faces her makes a narrow beam.",
   scene: Scene {

@@ -35,3 +35,5 @@
 }
 
 @keyframes ring { from { scale: 0 } to { scale: 7; opacity: 0 } }
+
+@media (max-width: 900px) and (orientation: portrait) { .chart { position: sticky; top: 0; z-index: 1 } }

@@ -72,7 +72,7 @@ fn is_sounding(buoy: Buoy) -> Bool {
 view Answer(at: Point) {
   <g class="answer" class.ended={playback.stage == :finished} transform="translate({at.x} {at.y})">
     for ring in 0..5 {
-      <circle r={34 + 9 * ring} style.animation-delay="{ring * 500}ms"/>
+      <circle r={34 + 9 * ring} style.animation-delay="{ring * 500 - 300}ms"/>
     }
   </g>
 }

@@ -20,12 +20,14 @@ section { display: grid; gap: 6px; outline: none }
   font-size: 0.78rem;
 }
 
-.slider input { width: 100%; min-width: 0; height: 24px; min-height: 0; margin: 0; accent-color: var(--buoy) }
+.slider input { width: 100%; min-width: 0; height: 24px; min-height: 0; margin: 0; --primary-text: var(--buoy) }
 .slider button { height: 24px; min-height: 0; padding: 0; font-size: 1rem; text-align: center; touch-action: manipulation }
 .slider button:hover { color: var(--ink) }
 .reading { color: var(--ink); font-variant-numeric: tabular-nums; text-align: end; white-space: nowrap }
 .tools { display: flex; align-items: center; gap: 4px }
 .tools .end { margin-inline-start: auto }
+.moor, .full { width: 7.5em; font-size: 0.87rem }
+.full { color: var(--dim); text-align: center }
 .moor { border: 1px dashed var(--buoy); background: none; color: var(--buoy) }
 
 @media (pointer: coarse) { .slider input, .slider button { height: 34px } }

@@ -14,6 +14,8 @@ pub view Controls() {
         <button class="small moor buoy-{@count}" on.click={game.moor()}>
           <Icon name={icons.anchor}/>"Moor {letter(@count)}"
         </button>
+      } else {
+        <span class="full">"No spare buoy"</span>
       }
       if @count > 1 {
         <button class="small ghost" on.click={game.haul_in()}>

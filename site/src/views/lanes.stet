@@ -13,7 +13,7 @@ pub view Lanes(heard: Hearing) {
   close_up = CloseUp(game.beat, heard.whale.at, game.puzzle.limits.bank, game.puzzle.scene.cliff)
   threshold = heard.whale.role.threshold()
 
-  <div class="lanes">
+  <div class="lanes" class.has-echoes={game.puzzle.scene.cliff is not none}>
     for buoy in 0..game.singers.buoys.size {
       sung = heard.arrivals.filter(it => it.buoy == buoy and it.beat == close_up.beat)
       <Lane

@@ -1,11 +1,13 @@
 section { overflow: hidden }
-.whales { display: grid; grid-template-columns: repeat(auto-fit, minmax(170px, 1fr)); gap: 0; margin: 0; border: 0; box-shadow: none }
+.whales { display: flex; flex-wrap: wrap; gap: 0; margin: 0; border: 0; box-shadow: none }
 
 .whales :global([role="tab"]) {
   display: block;
+  flex: 1 1 150px;
+  min-width: 0;
   height: auto;
   margin: 0;
-  padding: 8px 14px;
+  padding: 8px 10px;
   border: 0;
   border-radius: 0;
   background: #06131f;
@@ -23,9 +25,17 @@ section { overflow: hidden }
 .meter span { display: block; height: 100%; border-radius: inherit; background: var(--tone) }
 .meter::after { content: ""; position: absolute; inset: -3px auto -3px 50%; width: 2px; background: var(--ink) }
 
-.plots { --plot-height: 146px; display: grid; grid-template-columns: minmax(0, 3fr) minmax(0, 7fr); gap: 12px 20px; margin: 0; padding: 8px 14px 10px }
+.plots { --plot-height: 146px; display: grid; grid-template-columns: minmax(0, 3fr) minmax(0, 7fr); gap: 12px 20px; margin: 0; padding: 8px 10px 10px }
 .plots > div { margin: 0 }
 h3 { margin: 0 0 6px; font-size: 0.8rem; font-weight: 600 }
 h3 small { margin-inline-start: 8px; color: var(--dim); font-size: inherit; font-weight: 400 }
 
+@media (min-width: 601px) { .plots:has(:global(#beat-4)) { grid-template-columns: minmax(17rem, 3fr) minmax(0, 7fr) } }
 @media (max-width: 600px) { .plots { grid-template-columns: minmax(0, 1fr) } }
+
+/* In one column, the sliders go between the tabs and the plots. */
+@media (max-width: 900px) {
+  section { display: contents }
+  .whales { overflow: hidden; border: 1px solid var(--line); border-radius: 12px; background: var(--panel) }
+  .plots { order: 1; border-radius: 12px; background: var(--panel) }
+}

@@ -25,7 +25,7 @@ pub view ListeningPost() {
     <tabs.Panel id="whales" class="plots">
       <div>
         <h3>
-          "The whole call" if game.beats > 1 { <small>"Pick a beat to see it."</small> }
+          "The whole call" if game.beats > 1 { <small>"Pick a beat."</small> }
         </h3>
         <Beats heard={game.heard}/>
       </div>
@@ -65,8 +65,10 @@ view Forecast(heard: Hearing, is_chosen: Bool) {
       if is_chosen { <Icon name={icons.headphones}/> }
       <span class="verdict">{forecast(heard.reaction())}</span>
     </span>
-    // The threshold is the notch in the meter's middle.
-    <span class="meter"><span style.width="{min(100, loudness * 50 / threshold)}%"></span></span>
+    // The threshold is the notch in the meter's middle, and no loudness quite fills it.
+    <span class="meter">
+      <span style.width="{100 * loudness / (loudness + threshold)}%"></span>
+    </span>
     <span class="figures">{figures}</span>
   </span>
 }

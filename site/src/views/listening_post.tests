@@ -10,7 +10,7 @@ test "the tabs give each whale's loudness and what it will do" {
   tab.type("Volume of B", "0")
   expect tab.texts(css(".figures")) == ["Faintest note 46, needs 80", "Hears 53, wakes over 20"]
   expect tab.texts(css(".verdict")) == ["too faint", "will wake"]
-  expect tab.attribute(css("[aria-selected=true] .meter span"), "style") == "width: 28%;"
+  expect tab.attribute(css("[aria-selected=true] .meter span"), "style") == "width: 36%;"
 
   tab.type("Volume of B", "100")
   tab.type("Delay of B", "41")

@@ -18,3 +18,8 @@ nav { display: flex; flex-wrap: wrap; gap: 4px }
 .stop.solved { border-color: var(--gold); color: var(--gold) }
 .stop.solved[aria-current] { background: var(--gold); color: var(--night) }
 .open-sea { padding-inline: 12px }
+
+@media (max-width: 600px) {
+  nav { flex: 100%; flex-wrap: nowrap; gap: 2px }
+  .stop { flex: 1 1 auto; min-width: 22px; padding: 0 4px; font-size: 0.8rem; white-space: nowrap }
+}

@@ -1,1 +1,1 @@
-canvas { position: absolute; inset: 0; width: 100%; height: 100% }
+canvas { position: absolute; inset: 0; width: 100%; height: 100%; filter: blur(0.12vw) }

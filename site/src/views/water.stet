@@ -8,6 +8,8 @@ import ../rules/song { Note }
 // The ripples move some 700 times slower than the sound does.
 const ripple_ticks_per_ms = 0.03
 
+const half_lit_loudness = 85.0
+
 data Color { red: F64, green: F64, blue: F64 }
 
 const deep = Color { red: 4.0, green: 15.0, blue: 30.0 }
@@ -37,13 +39,11 @@ fn ripple(canvas: HTMLCanvasElement) {
     now = await Window.next_frame()
     is_still = Window.matches_media("(prefers-reduced-motion: reduce)")
     tick = if is_still { 0.0 } else { now * ripple_ticks_per_ms }
-    wanted = F64(game.puzzle.scene.whales[0].role.threshold())
-    pen.put_image_data(ImageData(pixels(@layers, tick, wanted), columns), 0, 0)
+    pen.put_image_data(ImageData(pixels(@layers, tick), columns), 0, 0)
   }
 }
 
-// The water is half lit where the call has the `wanted` loudness.
-fn pixels(layers: [Layer], tick: F64, wanted: F64) -> List<u8> {
+fn pixels(layers: [Layer], tick: F64) -> List<u8> {
   var bytes = List.filled(columns * rows * 4, u8(0))
   for cell in 0..columns * rows {
     add_light(edit bytes, cell, deep, 1.0)
@@ -55,7 +55,7 @@ fn pixels(layers: [Layer], tick: F64, wanted: F64) -> List<u8> {
     (cosine, sine, color) = (angle.cos(), angle.sin(), glow(layer.note))
     for cell in 0..columns * rows {
       height = layer.cosines[cell] * cosine + layer.sines[cell] * sine
-      level = (0.8 * layer.loudness(cell) + 0.2 * height) / wanted
+      level = (0.8 * layer.loudness(cell) + 0.2 * height) / half_lit_loudness
       add_light(edit bytes, cell, color, level * level / (1.0 + level * level))
     }
   }
