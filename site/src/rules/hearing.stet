@@ -33,6 +33,7 @@ pub type Hearing {
   pub readonly peak: Int,
 }
   claim every tick in 0..@samples.size { @samples[tick] == sum_at(@arrivals, tick) }
+  claim every arrival in @arrivals { arrival.start() + song.note_ticks <= @samples.size }
   claim @notes == ear.notes_in(@samples)
   claim @peak == ear.peak(@samples)
   claim every sample in @samples { sample.abs() <= @peak * height_per_loudness }
