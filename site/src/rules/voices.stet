@@ -29,12 +29,12 @@ fn answer(tune: [Note]) -> List<Int> {
   }
 
   slides += [Slide { hertz: 800.0, seconds: 0.55 }, Slide { hertz: 600.0, seconds: 0.65 }]
-  voice(220.0, slides, loudness: 130.0, overtones: 0.3)
+  voice(220.0, slides, loudness: 78.0, overtones: 0.3)
 }
 
 fn grumble() -> List<Int> {
   slides = [Slide { hertz: 150.0, seconds: 0.25 }, Slide { hertz: 75.0, seconds: 0.65 }]
-  voice(110.0, slides, loudness: 90.0, overtones: 0.8)
+  voice(110.0, slides, loudness: 60.0, overtones: 0.8)
 }
 
 // Each overtone is `overtones` times as strong as the one below it.

@@ -7,7 +7,7 @@ test "a whale sings its tune back" {
   for beat, note in tune {
     // Only the end of the beat is kept, since the voice is still sliding at its start.
     held = List.filled_by(12_000, tick => if tick < 6000 { 0 } else { sound[beat * 12_000 + tick] })
-    expect ear.notes_in(held).filter(it => it.loudness > 100).map(it => it.note) == [note]
+    expect ear.notes_in(held).filter(it => it.loudness > 60).map(it => it.note) == [note]
   }
 }
 

@@ -31,7 +31,7 @@ pub view ListeningPost() {
       </div>
       <div>
         <h3>
-          "The arrivals, close up" <small>"Crest on crest adds up. Crest on trough cancels."</small>
+          "The arrivals, close up" <small>"A crest and a trough cancel."</small>
         </h3>
         <Lanes heard={game.heard}/>
       </div>
