@@ -32,8 +32,10 @@ test "a change is heard at once, and is as loud as the page says" {
 test "listening ends at a second press, or in another puzzle" {
   tab = open_puzzle(1)
   tab.click("Listen as Luna")
-  wait(2s)
-  expect tab.count(css(".playhead")) == 1
+  wait(2100ms)
+
+  // The call takes 600 ms, so it's halfway through its fourth time.
+  expect tab.attribute(css(".playhead"), "style") == "left: 50%;"
   stops = Speaker.stop.calls.size
   tab.click(each("Listen as Luna", "Puzzle 7"))
   expect Speaker.stop.calls.size > stops and tab.count(css(".playhead")) == 0

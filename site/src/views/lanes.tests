@@ -44,3 +44,14 @@ test "a rest moves a buoy's notes to later beats, and each beat can be looked at
   tab.click("Puzzle 1")
   expect tab.attribute(css("#beat-1"), "aria-pressed") == "true"
 }
+
+test "a sleeper's plots have its own limit, and each beat's own peak" {
+  tab = open_puzzle(8)
+  tab.type("Rest of B", "2")
+  tab.click(css("[role=tab] strong", text: "Bram"))
+
+  // Bram is 223 from A and 294 from B, which gives 64.2 and 57.6. A peak is rounded up.
+  expect tab.texts(css(".caption span")) == ["high 65", "middle 65", "high 58", "middle 58"]
+  expect tab.attribute(css("#beat-1 .threshold"), "d") == "M0 35H12000M0 -35H12000"
+  expect tab.attribute(css(".sum .threshold:first-of-type"), "d") == "M162 35H522"
+}
