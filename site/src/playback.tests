@@ -89,3 +89,11 @@ test "the player can move to another whale in the middle of the call" {
   tab.click(css(".whale .name", text: "Barnaby"))
   expect ear.peak(last_swap()) == 106 and outcome(tab) == "This is what Barnaby hears."
 }
+
+test "a call is sung to wherever the player is listening" {
+  tab = open_puzzle(1)
+  tab.click(css(".whale .name", text: "Barnaby"))
+  tab.click("Sing the call")
+  wait(1600ms)
+  expect ear.peak(Speaker.play.calls[0].args.samples) == 106
+}

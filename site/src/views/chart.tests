@@ -28,3 +28,13 @@ test "the water and the buoys show the beat that's picked" {
   expect (color.r > color.g) == is_high
   expect tab.texts(css(".buoy.silent")) == [silent]
 }
+
+test "the chart keeps up with the call as it's sung" {
+  tab = open_puzzle(9)
+  tab.type("Rest of B", "2")
+  tab.click("Sing the call")
+  wait(1800ms)
+  expect tab.texts(css(".buoy.silent")) == ["B"]
+  wait(1200ms)
+  expect tab.texts(css(".buoy.silent")) == ["A"]
+}
