@@ -1,5 +1,5 @@
 import test_tabs { BrowserTab, css, wait }
-import ./playing { SilentSpeaker, open_puzzle }
+import ./playing { SilentSpeaker, open_puzzle, open_solution }
 import ./rules/ear
 import ./rules/voyage
 import ./speaker { Speaker }
@@ -70,6 +70,16 @@ test "an answer isn't enough if a neighbor wakes, and nor is silence" {
   tab.click("Sing the call")
   wait(2300ms)
   expect outcome(tab) == expected and not tab.is_visible("Next")
+}
+
+test "the nursery isn't solved while its last calf is awake" {
+  tab = open_solution(10)
+  tab.type("Volume of B", "60")
+  expect outcome(tab).starts_with("Bright water is loud")
+  tab.click("Sing the call")
+  wait(2900ms)
+  expect outcome(tab) == "Mira answers! Dot wakes up."
+  expect not tab.is_visible("Next") and tab.count(css(".solved")) == 0
 }
 
 test "a call that's stopped or changed on its way isn't judged" {

@@ -12,6 +12,13 @@ pub fn open_puzzle(number: Int) -> BrowserTab {
   tab
 }
 
+pub fn open_solution(number: Int) -> BrowserTab {
+  tab = open_puzzle(number)
+  tab.click("Hint")
+  tab.click("Show me a solution")
+  tab
+}
+
 pub fn point(tab: BrowserTab, x: F64, y: F64) { tab.point_at(css("#chart"), x, y) }
 
 pub fn readings(tab: BrowserTab) -> List<Text> { tab.texts(css(".reading")) }

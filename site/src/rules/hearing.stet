@@ -51,12 +51,23 @@ pub fn Scene.hearing(self, whale: Whale, choir: Choir) -> Hearing {
 }
 
 pub fn Scene.hearings(self, choir: Choir) -> List<Hearing> {
+  // No whale is left out, and each hears what arrives at its own spot.
+  claim result.size == @whales.size
+  claim every i, whale in @whales {
+    result[i].whale == whale
+      and result[i].arrivals == arrivals_at(whale.at, choir.buoys, @call, @cliff)
+  }
+
   @whales.map(whale => @hearing(whale, choir))
 }
 
 pub fn Hearing.reaction(self) -> Reaction {
   claim (result == :answers)
     == (@whale.role is :waiting(request) and request.flaw(ear.notes_in(@samples)) is none)
+
+  // A sleeper either sleeps on or wakes, by its limit alone, and no other whale does either.
+  claim (result == :sleeps) == (@whale.role is :asleep(limit) and stays_within(@samples, limit))
+  claim (result == :wakes) == (@whale.role is :asleep(limit) and not stays_within(@samples, limit))
 
   // Nobody sleeps through a sound that's over their limit, even for one tick.
   claim if result == :sleeps {
@@ -75,6 +86,10 @@ pub fn Hearing.reaction(self) -> Reaction {
   }
 }
 
+spec fn stays_within(samples: [Int], limit: Int) -> Bool {
+  limit >= 0 and every sample in samples { sample.abs() <= limit * height_per_loudness }
+}
+
 pub fn Hearing.samples_in(self, beat: Int) -> [Int] {
   @samples[beat * beat_ticks..(beat + 1) * beat_ticks]
 }
@@ -87,5 +102,19 @@ pub fn Hearing.notes_sung_in(self, beat: Int) -> List<HeardNote> {
 }
 
 pub fn is_solved(hearings: [Hearing]) -> Bool {
+  // It's solved exactly when every waiting whale answers, and nobody wakes.
+  claim result == every heard in hearings {
+    if heard.whale.role is :waiting(_) {
+      heard.reaction() == :answers
+    } else {
+      heard.reaction() != :wakes
+    }
+  }
+
+  // No puzzle is won by a call that's too loud for any sleeper.
+  claim every heard in hearings {
+    if result and heard.whale.role is :asleep(limit) { stays_within(heard.samples, limit) }
+  }
+
   hearings.all(hearing => hearing.reaction().is_wanted())
 }

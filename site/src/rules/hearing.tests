@@ -77,3 +77,14 @@ test "the sound matches a plain model" (
     expect (F64(heard.samples[tick]) / 100_000.0).is_near(plain_sample(scene, buoys, at, tick), 0.7)
   }
 }
+
+test "any one whale can spoil a solution, wherever it comes in the scene" {
+  whale = Whale { name: "Test", at: Point(500, 180), role: :asleep(50) }
+  var scene = Scene { call: [:low], whales: List.filled(5, whale) }
+  scene.whales[0].role = :waiting(Request { tune: [:low], loudness: 50 })
+  expect is_solved(scene.hearings(choir_of([singer])))
+
+  scene.whales[each(0..5)].role =
+    each(Role.asleep(49), Role.waiting(Request { tune: [:low], loudness: 51 }))
+  expect not is_solved(scene.hearings(choir_of([singer])))
+}

@@ -21,6 +21,8 @@ pub fn Puzzle.solving_choir(self) -> Choir {
 }
 
 pub fn Puzzle.is_solved_by(self, buoys: [Buoy]) -> Bool {
+  claim if result { @limits.allow(buoys) }
+
   choir = Choir.of(@limits, buoys) else return false
   hearing.is_solved(@scene.hearings(choir))
 }
