@@ -9,6 +9,24 @@ data Slide { hertz: F64, seconds: F64 }
 
 // The answer if there is one, and then a grumble if anyone has woken. It may be empty.
 pub fn replies(hearings: [Hearing]) -> List<Int> {
+  // There's one answer for each whale that answers, and it's that whale's own tune.
+  claim answer.calls.size == hearings.count(heard => heard.reaction() == :answers)
+  claim before answer(tune) {
+    any heard in hearings {
+      heard.reaction() == :answers
+        and heard.whale.role is :waiting(request)
+        and request.tune == tune
+    }
+  }
+
+  claim grumble.calls.size
+    == (if hearings.any(heard => heard.reaction() == :wakes) { 1 } else { 0 })
+
+  // Whales that are still waiting or still asleep make no sound, whatever they've heard.
+  claim if hearings.all(heard => heard.reaction() is :keeps_waiting(_) | :sleeps) {
+    result.is_empty()
+  }
+
   var samples = List<Int>()
   for heard in hearings {
     if heard.reaction() == :answers and heard.whale.role is :waiting(request) {
