@@ -1,5 +1,7 @@
 import widgets/tooltips
 import ./commands
+import ./logbook
+import ./playback
 import ./speaker { BrowserSpeaker, Speaker }
 import ./views/outcome { Outcome }
 import ./views/transport { Transport }
@@ -10,6 +12,10 @@ import ./views/listening_post { ListeningPost }
 import ./views/masthead { Masthead }
 
 with Speaker = BrowserSpeaker {}
+
+// A puzzle is marked as solved only by singing its call, and only after that has been played.
+claim never uses logbook.record_solved except [playback.sing]
+claim before logbook.record_solved(_) { playback.play_through returned _ }
 
 view Page() {
   <div class="page dark" on.keydown={commands.press(event)}>

@@ -1,6 +1,8 @@
 import test_tabs { BrowserTab, css, wait }
 import ./playing { SilentSpeaker, open_puzzle, open_solution }
+import ./rules/choir { Buoy }
 import ./rules/ear
+import ./rules/voices
 import ./rules/voyage
 import ./speaker { Speaker }
 
@@ -90,6 +92,31 @@ test "a call that's stopped or changed on its way isn't judged" {
   tab.click(each("Stop", "Delay of B, more", "Listen as Luna"))
   wait(1s)
   expect outcome(tab) == "That should do it. Sing the call!" and not tab.is_visible("Next")
+  expect Speaker.play.calls.count(call => not call.args.repeats) == 1
+  expect tab.count(css(".solved")) == 0
+}
+
+test "a call doesn't follow the player to another puzzle, though that one's buoys are right" {
+  tab = open_solution(2)
+  tab.click("Puzzle 1")
+  tab.click("Sing the call")
+  wait(each(700ms, 1700ms))
+  played = Speaker.play.calls.size
+  tab.click("Puzzle 2")
+  wait(2s)
+  expect outcome(tab) == "That should do it. Sing the call!"
+  expect Speaker.play.calls.size == played and tab.count(css(".solved")) == 0
+}
+
+test "a failed call can't be turned into a win without singing again" {
+  tab = open_solution(1)
+  tab.type("Delay of B", "35")
+  tab.click("Sing the call")
+  wait(each(2300ms, 8s))
+  expect outcome(tab) == "Luna answers! Barnaby wakes up."
+  tab.click("Undo")
+  expect outcome(tab) == "That should do it. Sing the call!"
+  expect not tab.is_visible("Next") and tab.count(css(".solved")) == 0
 }
 
 test "the player can move to another whale in the middle of the call" {
@@ -106,4 +133,34 @@ test "a call is sung to wherever the player is listening" {
   tab.click("Sing the call")
   wait(1600ms)
   expect ear.peak(Speaker.play.calls[0].args.samples) == 106
+}
+
+test "every whale's reply is heard, whichever one the player is listening as" {
+  // With B at full volume the nursery is solved, and at 60 Dot wakes.
+  (listener, volume) = each((0, 60), (1, 100), (2, 60), (3, 100))
+  nursery = voyage.puzzles[9]
+  var singers = nursery.solving_choir()
+  singers.set(1, Buoy { ..singers.buoys[1], volume })
+  judged = nursery.scene.hearings(singers)
+
+  tab = open_solution(10)
+  tab.type("Volume of B", "{volume}")
+  tab.click(css(".whale .name", text: judged[listener].whale.name))
+  tab.click("Sing the call")
+
+  // The call spreads for 1.5 s and lasts for 1.2 s, and no reply cuts it short.
+  wait(2690ms)
+  expect Speaker.play.calls.size == 1
+  wait(20ms)
+  expect Speaker.play.calls.map(call => call.args.samples)
+    == [judged[listener].samples, voices.replies(judged)]
+}
+
+test "Otto neither sings nor is shown to, when his notes come in the wrong order" {
+  tab = open_puzzle(9)
+  tab.set_frame_rate(2)
+  tab.click("Sing the call")
+  wait(5s)
+  expect outcome(tab) == "Otto hears the notes in the wrong order."
+  expect Speaker.play.calls.size == 1 and tab.count(css(".answer, .reached, .solved")) == 0
 }

@@ -14,6 +14,7 @@ pub fn open_puzzle(number: Int) -> BrowserTab {
 
 pub fn open_solution(number: Int) -> BrowserTab {
   tab = open_puzzle(number)
+  tab.set_frame_rate(2)
   tab.click("Hint")
   tab.click("Show me a solution")
   tab
