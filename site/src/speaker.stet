@@ -1,6 +1,7 @@
 // The page's only way to make a sound. It's a port so that tests can hear what's played.
 import browser
 import ./rules/ear { height_per_loudness }
+import ./rules/hearing
 import ./rules/song { ticks_per_second }
 
 pub port Speaker {
@@ -15,7 +16,7 @@ pub port Speaker {
 
 // Four buoys and their echoes can't be louder than this, so nothing is ever clipped. Every sound
 // has this one scale, or a sleeper's hush would be as loud as the call.
-const full_scale = 720 * height_per_loudness
+const full_scale = hearing.loudest * height_per_loudness
 
 const lead_seconds = 0.03
 const fade_seconds = 0.008
@@ -86,3 +87,4 @@ fn buffer_of(samples: [Int]) -> AudioBuffer {
 fn level(sample: Int) -> F32 { F32(F64(sample) / F64(full_scale)) }
 
 expect level(-36_000_000) == -0.5
+expect level(hearing.loudest * height_per_loudness) == 1.0

@@ -27,9 +27,17 @@ pub data Arrival {
 
 pub fn Arrival.start(self) -> Int { @beat * beat_ticks + @lag }
 
-pub fn Arrival.sample_at(self, tick: Int) -> Int { @strength * @note.sample_at(tick - @start()) }
+pub fn Arrival.sample_at(self, tick: Int) -> Int {
+  claim result.abs() <= @strength * song.crest
+  claim result == 0 or @start() <= tick < @start() + note_ticks
+
+  @strength * @note.sample_at(tick - @start())
+}
 
 pub fn strength(volume: Volume, route: Route, distance: Distance) -> Strength {
+  // Nothing gains strength on its way, and an echo loses at least a fifth.
+  claim result <= volume * (if route is :direct { 10 } else { 8 })
+
   percent = if route is :direct { 100 } else { echo_percent }
   volume * percent * (half_strength_distance / 10) / (half_strength_distance + distance)
 }
@@ -48,6 +56,9 @@ pub fn arrivals_at(listener: Point, buoys: [Buoy], call: Call, cliff: Cliff?) ->
   // Nothing else arrives.
   claim every arrival in result { was_sung(arrival, listener, buoys, call) }
 
+  // A buoy's notes don't pile up, so in any beat it adds at most one note and its echo.
+  claim every beat: Int { strength_in(result, beat) <= 1800 * buoys.size }
+
   direct = arrivals_by(:direct, listener, buoys, call)
   side = cliff else return direct
   direct + arrivals_by(:echo(side), listener, buoys, call)
@@ -55,6 +66,10 @@ pub fn arrivals_at(listener: Point, buoys: [Buoy], call: Call, cliff: Cliff?) ->
 
 spec fn count_of(arrivals: [Arrival], buoy: Int, position: Int, route: Route) -> Int {
   arrivals.count(it => it.buoy == buoy and it.position == position and it.route == route)
+}
+
+pub spec fn strength_in(arrivals: [Arrival], beat: Int) -> Int {
+  arrivals.sum(it => if it.beat == beat { Int(it.strength) } else { 0 })
 }
 
 // The arrival is a note of the call from one of the buoys, as late and as faint as it should be.
@@ -69,14 +84,21 @@ spec fn was_sung(arrival: Arrival, listener: Point, buoys: [Buoy], call: [Note])
 
 fn arrivals_by(route: Route, listener: Point, buoys: [Buoy], call: Call) -> List<Arrival> {
   claim has_each_once(result, route, call.size, buoys.size, 0)
+  spec strongest = if route is :direct { 1000 } else { 800 }
+  claim every beat: Int { strength_in(result, beat) <= strongest * buoys.size }
 
   var arrivals = List<Arrival>()
   for index, buoy in buoys {
     invariant has_each_once(arrivals, route, call.size, index, 0)
+    invariant every beat: Int { strength_in(arrivals, beat) <= strongest * index }
 
     distance = route.length(buoy.at, listener)
     for position, note in call {
       invariant has_each_once(arrivals, route, call.size, index, position)
+      invariant every beat: Int {
+        strength_in(arrivals, beat)
+          <= strongest * index + (if beat < buoy.rests + position { strongest } else { 0 })
+      }
 
       arrivals.push(Arrival {
         buoy: index,
@@ -115,6 +137,21 @@ spec fn has_each_once(
 
 pub spec fn sum_at(arrivals: [Arrival], tick: Int) -> Int {
   arrivals.sum(arrival => arrival.sample_at(tick))
+}
+
+// No sample is higher than the arrivals of its own beat would make it, if they were all in step.
+pub proof fn is_within_strength(arrivals: [Arrival], tick: Int, ticks: Size) {
+  require 0 <= tick < ticks and every arrival in arrivals { arrival.beat * beat_ticks < ticks }
+  require every arrival in arrivals { arrival.lag + note_ticks <= beat_ticks }
+  claim sum_at(arrivals, tick).abs() <= song.crest * strength_in(arrivals, tick / beat_ticks)
+
+  latest = arrivals.last() else return
+  (earlier, beat) = (arrivals[..arrivals.size - 1], tick / beat_ticks)
+  share = if latest.beat == beat { Int(latest.strength) } else { 0 }
+  prove latest.sample_at(tick).abs() <= song.crest * share
+  prove sum_at(arrivals, tick) == sum_at(earlier, tick) + latest.sample_at(tick)
+  prove strength_in(arrivals, beat) == strength_in(earlier, beat) + share
+  is_within_strength(earlier, tick, ticks)
 }
 
 pub fn mix(arrivals: [Arrival], ticks: Size) -> List<Int> {

@@ -1,5 +1,5 @@
 // What each whale hears, and what it does about it.
-import ./arrivals { Arrival, Call, arrivals_at, mix, sum_at }
+import ./arrivals { Arrival, Call, arrivals_at, is_within_strength, mix, sum_at }
 import ./choir { Choir }
 import ./ear { HeardNote, height_per_loudness }
 import ./request { Flaw, Request }
@@ -24,6 +24,9 @@ pub fn Role.threshold(self) -> Int {
   }
 }
 
+// The loudness of four buoys and their echoes, if they were all in step and hadn't faded.
+pub const loudest = 720
+
 // The page plays, draws and judges these same samples. Only this file can make or change one.
 pub type Hearing {
   pub readonly whale: Whale,
@@ -37,6 +40,9 @@ pub type Hearing {
   claim @notes == ear.notes_in(@samples)
   claim @peak == ear.peak(@samples)
   claim every sample in @samples { sample.abs() <= @peak * height_per_loudness }
+  claim every sample in @samples { sample.abs() <= loudest * height_per_loudness }
+  // No note runs over into the next beat, where an ear would count it again.
+  claim every arrival in @arrivals { arrival.lag + song.note_ticks <= beat_ticks }
 
 pub fn Scene.beats(self, choir: Choir) -> Size { @call.size + choir.limits.rests }
 
@@ -46,6 +52,10 @@ pub fn Scene.hearing(self, whale: Whale, choir: Choir) -> Hearing {
 
   arrivals = arrivals_at(whale.at, choir.buoys, @call, @cliff)
   samples = mix(arrivals, @beats(choir) * beat_ticks)
+  prove every tick in 0..samples.size { samples[tick].abs() <= loudest * height_per_loudness } by {
+    is_within_strength(arrivals, tick, samples.size)
+  }
+
   (notes, peak) = (ear.notes_in(samples), ear.peak(samples))
   Hearing { whale, arrivals, samples, notes, peak }
 }

@@ -88,3 +88,11 @@ test "any one whale can spoil a solution, wherever it comes in the scene" {
     each(Role.asleep(49), Role.waiting(Request { tune: [:low], loudness: 51 }))
   expect not is_solved(scene.hearings(choir_of([singer])))
 }
+
+test "four buoys and a whale, all at one spot on the cliff's face, are as loud as it gets" {
+  at = Point(180, 30)
+  limits = Limits { bank: Bank { center: at, radius: 10 }, buoys: 4 }
+  singers = Choir.of(limits, List.filled(4, Buoy { at })) else panic("they're on the bank")
+  scene = Scene { call: [:low], cliff: :north, whales: [] }
+  expect scene.hearing(Whale { name: "Test", at, role: :asleep(0) }, singers).peak == loudest
+}

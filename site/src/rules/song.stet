@@ -21,7 +21,9 @@ pub table Note | waves_per_frame: Int {
 // The height of a wave's crest, before a buoy's strength multiplies it.
 pub const crest = 10_000
 
-const sine: List<Int> = List.filled_by(frame_ticks, step => {
+type Height = Int where -crest <= it <= crest
+
+const sine: List<Height> = List.filled_by(frame_ticks, step => {
   (F64(crest) * (tau * F64(step) / F64(frame_ticks)).sin()).round().to_int_clamped(-crest, crest)
 })
 
@@ -37,6 +39,9 @@ pub fn Note.cosine_at(self, tick: Size) -> Int {
 
 // The note's sample, `tick` ticks after it starts. It swells and fades along a parabola.
 pub fn Note.sample_at(self, tick: Int) -> Int {
+  claim result.abs() <= crest
+  claim result == 0 or 0 <= tick < note_ticks
+
   if tick < 0 or tick >= note_ticks { return 0 }
   @cosine_at(tick) * tick * (note_ticks - tick) / (note_ticks * note_ticks / 4)
 }
