@@ -35,8 +35,12 @@ pub fn Arrival.sample_at(self, tick: Int) -> Int {
 }
 
 pub fn strength(volume: Volume, route: Route, distance: Distance) -> Strength {
+  // It's halved at 400 units, and rounded down.
+  spec at_source = volume * (if route is :direct { 10 } else { 8 })
+  claim result * (400 + distance) <= at_source * 400 < (result + 1) * (400 + distance)
+
   // Nothing gains strength on its way, and an echo loses at least a fifth.
-  claim result <= volume * (if route is :direct { 10 } else { 8 })
+  claim result <= at_source
 
   percent = if route is :direct { 100 } else { echo_percent }
   volume * percent * (half_strength_distance / 10) / (half_strength_distance + distance)

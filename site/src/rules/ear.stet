@@ -18,6 +18,15 @@ pub fn peak(samples: [Int]) -> Int {
 
 // How loud each of the three notes gets in each beat, in order of time.
 pub fn notes_in(samples: [Int]) -> List<HeardNote> {
+  // Every note of every beat is measured once, from that beat's samples alone.
+  claim result.size == samples.size / beat_ticks * 3
+  claim every i, it in result {
+    it.beat == i / 3
+      and it.note == Note.all[i % 3]
+      and it.loudness
+        == loudest_frame(samples[it.beat * beat_ticks..(it.beat + 1) * beat_ticks], it.note)
+  }
+
   var heard = List<HeardNote>()
   for beat in 0..samples.size / beat_ticks {
     part = samples[beat * beat_ticks..(beat + 1) * beat_ticks]

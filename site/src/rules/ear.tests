@@ -29,3 +29,17 @@ test "each beat is heard by itself" {
     HeardNote { beat: 1, note: :middle, loudness: 45 },
   ]
 }
+
+test "a short sound is heard in full, in any frame of its beat" {
+  frame = each(0..20)
+  steady = tone(400.0, 60.0)
+  expect loudnesses(List.filled_by(12_000, tick => if tick / 600 == frame {
+    steady[tick]
+  } else {
+    0
+  })) == [0, 60, 0]
+}
+
+test "a note's loudness is rounded to the nearest whole number" {
+  expect loudnesses(tone(400.0, 79.49) + tone(400.0, 79.51)) == [0, 79, 0, 0, 80, 0]
+}

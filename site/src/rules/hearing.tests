@@ -96,3 +96,43 @@ test "four buoys and a whale, all at one spot on the cliff's face, are as loud a
   scene = Scene { call: [:low], cliff: :north, whales: [] }
   expect scene.hearing(Whale { name: "Test", at, role: :asleep(0) }, singers).peak == loudest
 }
+
+// How loud a note gets in a beat, by adding its arrivals as arrows, with no samples and no ear.
+fn plain_loudness(arrivals: [Arrival], beat: Int, note: Note) -> F64 {
+  var most = 0.0
+  for middle in 300..12_000 by 600 {
+    var across = 0.0, up = 0.0
+    for arrival in arrivals.filter(it => it.beat == beat and it.note == note) {
+      swell = max(0.0, 1.0 - (F64(middle - arrival.lag) / 4800.0 - 1.0).powi(2))
+      angle = tau * F64(arrival.lag) / period(note)
+      across += F64(arrival.strength) / 10.0 * swell * angle.cos()
+      up += F64(arrival.strength) / 10.0 * swell * angle.sin()
+    }
+
+    most = max(most, across.hypot(up))
+  }
+
+  most
+}
+
+test "each note is heard as loud as its arrivals make it" (
+  drawn: (Buoy, Buoy, Buoy, Buoy),
+  call: Call,
+  cliff: Cliff?,
+  at: Point,
+) {
+  set_time_limit(120s)
+  buoys =
+    [drawn.0, drawn.1, drawn.2, drawn.3].map(buoy => Buoy { ..buoy, at: bank.nearest(buoy.at) })
+  scene = Scene { call, cliff, whales: [] }
+  heard = scene.hearing(Whale { name: "Test", at, role: :asleep(10) }, choir_of(buoys))
+  for it in heard.notes {
+    // A note swells within a frame. That moves its own measure by under 0.4%, and leaks under 2.3%
+    // into the other notes'. The result is then rounded.
+    blur = heard.arrivals
+      .filter(sung => sung.beat == it.beat)
+      .sum(sung => sung.strength * (if sung.note == it.note { 4 } else { 23 }))
+    expected = plain_loudness(heard.arrivals, it.beat, it.note)
+    expect F64(it.loudness).is_near(expected, 0.5 + F64(blur) / 10_000.0)
+  }
+}

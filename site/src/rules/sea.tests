@@ -16,3 +16,12 @@ test "even the longest routes aren't cut short" {
 test "a route is as long in both directions" (route: Route, a: Point, b: Point) {
   expect route.length(a, b) == route.length(b, a)
 }
+
+test "every length that a route can have is rounded to the nearest unit" {
+  for across in 0..=2 * (width - cliff_depth) {
+    for down in 0..=if across <= width { 2 * height } else { height } {
+      (length, square) = (length_of(across, -down), across * across + down * down)
+      expect max(0, 2 * length - 1).pow(2) <= 4 * square < (2 * length + 1).pow(2)
+    }
+  }
+}
