@@ -21,6 +21,8 @@ pub Buoy is Json
 pub data Bank { center: Point, radius: Radius }
 
 pub fn Bank.holds(self, point: Point) -> Bool {
+  claim result == ((point.x - @center.x).pow(2) + (point.y - @center.y).pow(2) <= @radius.pow(2))
+
   (across, down) = (point.x - @center.x, point.y - @center.y)
   across * across + down * down <= @radius * @radius
 }
@@ -41,6 +43,10 @@ pub fn Bank.toward(self, angle: F64, distance: F64) -> Point {
 pub data Limits { bank: Bank, buoys: BuoyCount, rests: Rests = 0 }
 
 pub fn Limits.allow(self, buoys: [Buoy]) -> Bool {
+  claim result
+    == (buoys.size <= @buoys
+      and every buoy in buoys { @bank.holds(buoy.at) and buoy.rests <= @rests })
+
   buoys.size <= @buoys and buoys.all(buoy => @bank.holds(buoy.at) and buoy.rests <= @rests)
 }
 
@@ -61,6 +67,13 @@ pub fn Choir.has_room(self) -> Bool { @buoys.size < @limits.buoys }
 pub fn Choir.set(edit self, index: Int, buoy: Buoy) {
   claim @buoys.size == old @buoys.size and @limits == old @limits
   claim every other in 0..@buoys.size { other == index or @buoys[other] == (old @buoys)[other] }
+  claim if 0 <= index < @buoys.size
+      and @limits.bank.holds(buoy.at)
+      and buoy.rests <= @limits.rests {
+    @buoys[index] == buoy
+  } else {
+    identical(self, old self)
+  }
 
   if 0 <= index < @buoys.size and @limits.allow([buoy]) { @buoys[index] = buoy }
 }

@@ -27,6 +27,8 @@ const slack = 12
 
 // The same number always gives the same puzzle.
 pub fn numbered(number: Int) -> Puzzle {
+  claim result.is_solved_by(result.solution) and not result.is_solved_by(result.start)
+
   var rng = random.new(u64.wrap(number))
   loop {
     drawn = draw(edit rng, "Open sea {number}")

@@ -12,6 +12,16 @@ pub data Puzzle {
   solution: List<Buoy>,
 }
 
+// Just one whale is waiting, and it takes a real sound to get its answer.
+pub spec fn Puzzle.calls_one_whale(self) -> Bool {
+  whales = @scene.whales
+  whales.size > 0
+    and whales[0].role is :waiting(request)
+    and request.tune.size > 0
+    and request.loudness > 0
+    and every i in 1..whales.size { whales[i].role is :asleep(_) }
+}
+
 pub fn Puzzle.starting_choir(self) -> Choir {
   Choir.of(@limits, @start) else panic("a puzzle's first buoys break its limits")
 }

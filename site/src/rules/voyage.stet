@@ -19,6 +19,8 @@ pub const puzzles: List<Puzzle> = [
   nursery,
 ]
 
+claim every puzzle in puzzles { puzzle.calls_one_whale() }
+
 fn waiting(name: Str, at: Point, tune: [Note], loudness: Int) -> Whale {
   Whale { name, at, role: :waiting(Request { tune, loudness }) }
 }
