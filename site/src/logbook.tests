@@ -1,5 +1,5 @@
 import test_tabs { css, wait }
-import ./playing { open_puzzle, readings }
+import ./playing { open_puzzle, open_solution, readings }
 
 with test_tabs
 
@@ -41,4 +41,26 @@ test "the game goes on when nothing can be saved" {
   tab.click("Puzzle 2")
   tab.type("Volume of A", "70")
   expect readings(tab) == ["0.00 ms", "70%"]
+}
+
+test "two tabs that sing at the same time both keep their buoys and their wins" {
+  (one, other) = (open_solution(1), open_solution(3))
+  one.click("Sing the call")
+  other.click("Sing the call")
+  wait(2300ms)
+  other.close()
+  one.reload()
+  expect one.texts(css(".solved")) == ["1", "3"]
+  expect readings(one) == ["0.00 ms", "100%", "1.60 ms", "98%"]
+  one.click("Puzzle 1")
+  expect readings(one) == ["0.00 ms", "100%", "2.05 ms", "100%"]
+}
+
+test "a tab that has missed another's win doesn't erase it" {
+  tab = open_solution(1)
+  tab.click("Sing the call")
+  tab.store(:local, "logbook", `{"solved":[4]}`, is_heard: false)
+  wait(2300ms)
+  tab.reload()
+  expect tab.texts(css(".solved")) == ["1", "4"]
 }
