@@ -83,7 +83,17 @@ const tests = {
 
     // These are the figures that the page shows for Barnaby.
     assert.deepEqual([loud, hushed.slice(latency)].map(sound => Math.ceil(peak(sound))), [106, 2])
-    assert(peak(hushed) <= peak(loud), "the change made a pop")
+  },
+
+  async "a run of changes makes no pop"(record) {
+    const nudges = [40, 41, 42, 41, 40].flatMap(to => [{ slide: "Delay of B", to }, { wait: 0.02 }])
+    const sounds = await record(
+      { slide: "Delay of B", to: 41 }, { click: "Listen as Luna" }, { wait: 0.2 },
+      ...nudges, { wait: 0.3 },
+    )
+
+    // Luna's two arrivals are 45.8 and 45.4, so nothing that she hears is over their sum.
+    assert.equal(Math.round(peak(sounds.flat())), 91)
   },
 
   async "a sleeper hears a hush, and then the answer, which ends"(record) {
@@ -104,6 +114,25 @@ const tests = {
     )
     const start = expectStart(before.slice(latency), call(luna, 30), 1.5 * second - latency)
     expectSound(after.slice(latency), call(barnaby, 30), start - before.length)
+  },
+
+  async "an answer goes on unbroken when the player moves to another whale"(record) {
+    const answerAs = async whale => (await record(
+      { slide: "Delay of B", to: 41 }, { click: "Sing the call" }, { wait: 2.4 },
+      { click: whale }, { wait: 1 },
+    ))[1]
+    const stayed = await answerAs("Luna")
+    assert(peak(stayed) > 60, "there was no answer")
+    expectSound(await answerAs("Barnaby"), tick => stayed[tick])
+  },
+
+  async "a call that nobody replies to is heard just once, even after a move"(record) {
+    const [, sung, after] = await record(
+      { slide: "Volume of A", to: 10 }, { slide: "Volume of B", to: 10 }, { click: "Sing the call" },
+      { wait: 1.6 }, { click: "Barnaby" }, { wait: 0.6 }, { wait: 1 },
+    )
+    assert.equal(Math.ceil(peak(sung)), 11)
+    expectSound(after, silence)
   },
 
   async "a call that's stopped, or left for another puzzle, falls silent for good"(record) {
