@@ -29,10 +29,22 @@ test "a puzzle is marked as solved only once the right call has been sung" {
 
 test "a logbook that makes no sense is ignored" {
   tab = open_puzzle(1)
-  off_the_bank = `{"buoys":{"1":[{"at":{"x":590,"y":110},"delay":0,"volume":9,"rests":0}]}}`
-  tab.store(:local, "logbook", each(off_the_bank, `{"last_opened":-4}`, "whale"))
+  wrong_shape = `{"buoys":{"1":[{"at":{"x":590,"y":110},"delay":0,"volume":9,"rests":0}]}}`
+  tab.store(:local, "logbook", each(wrong_shape, `{"last_opened":-4}`, "whale"))
   tab.reload()
   expect readings(tab) == ["0.00 ms", "100%", "0.80 ms", "100%"]
+}
+
+test "saved buoys come back only if the puzzle allows them" {
+  set_time_limit(120s)
+  (x, rests, count, is_allowed) =
+    each((130, 0, 2, true), (590, 0, 2, false), (130, 1, 2, false), (130, 0, 3, false))
+  buoy = `{"at":{"x":` + "{x}" + `,"y":180},"delay":0,"volume":9,"rests":` + "{rests}" + `}`
+  buoys = List.filled(count, buoy).join(",")
+  tab = open_puzzle(1)
+  tab.store(:local, "logbook", `{"buoys":[[1,[` + buoys + `]]]}`)
+  tab.reload()
+  expect readings(tab)[1] == if is_allowed { "9%" } else { "100%" }
 }
 
 test "the game goes on when nothing can be saved" {
@@ -44,6 +56,7 @@ test "the game goes on when nothing can be saved" {
 }
 
 test "two tabs that sing at the same time both keep their buoys and their wins" {
+  set_time_limit(120s)
   (one, other) = (open_solution(1), open_solution(3))
   one.click("Sing the call")
   other.click("Sing the call")

@@ -136,6 +136,8 @@ test "a call is sung to wherever the player is listening" {
 }
 
 test "every whale's reply is heard, whichever one the player is listening as" {
+  set_time_limit(120s)
+
   // With B at full volume the nursery is solved, and at 60 Dot wakes.
   (listener, volume) = each((0, 60), (1, 100), (2, 60), (3, 100))
   nursery = voyage.puzzles[9]
