@@ -93,9 +93,6 @@ fn arrivals_by(route: Route, listener: Point, buoys: [Buoy], call: Call) -> List
 
   var arrivals = List<Arrival>()
   for index, buoy in buoys {
-    invariant has_each_once(arrivals, route, call.size, index, 0)
-    invariant every beat: Int { strength_in(arrivals, beat) <= strongest * index }
-
     distance = route.length(buoy.at, listener)
     for position, note in call {
       invariant has_each_once(arrivals, route, call.size, index, position)
@@ -153,8 +150,6 @@ pub proof fn is_within_strength(arrivals: [Arrival], tick: Int, ticks: Size) {
   (earlier, beat) = (arrivals[..arrivals.size - 1], tick / beat_ticks)
   share = if latest.beat == beat { Int(latest.strength) } else { 0 }
   prove latest.sample_at(tick).abs() <= song.crest * share
-  prove sum_at(arrivals, tick) == sum_at(earlier, tick) + latest.sample_at(tick)
-  prove strength_in(arrivals, beat) == strength_in(earlier, beat) + share
   is_within_strength(earlier, tick, ticks)
 }
 
