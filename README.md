@@ -7,7 +7,7 @@ and then an open sea of generated ones. The page synthesizes all of its sound.
 It's written in Stet, whose pages are experimental. It has been tried only in Chromium.
 
     stet run --watch    # serves the page, and needs Node 22.15 or later
-    stet test           # needs Chromium
+    stet test --scripts # needs Chromium, and without --scripts leaves out the real sound
     stet prove
 
 ## Playing
@@ -33,31 +33,55 @@ It's written in Stet, whose pages are experimental. It has been tried only in Ch
 The sea is a simple one. It's flat, a cliff is a straight mirror, sound fades gently with distance,
 and whales cast no shadows.
 
-### Proved
+### Proved, and where each proof stops
 
 - Each note of each buoy arrives exactly once directly, and exactly once by the cliff if there is
   one, and nothing arrives that no buoy sang. Each is late by its buoy's delay plus its route's
-  length. Working out that length, and the fading, is only tested.
-- Every sample at a whale is the sum of that whale's arrivals, and none of them is cut off. The
-  shape of a single arrival's wave is only tested.
+  length, and is as faint as that length makes it. Working out the length is only tested.
+- Every whale in a scene is given its own arrivals. Every sample at a whale is their sum, and none
+  of them is cut off or runs into the next beat. The shape of a single arrival's wave is only tested.
+- No call is louder than 720, where one buoy at full volume is 100. That the speaker's full scale is
+  720, so that no call is clipped, is only tested.
 - A whale answers exactly when the loud enough notes that are measured in those samples are its
-  tune, one after another. The measuring is only tested.
-- No whale sleeps through a sample that's over its limit.
-- There are never more buoys or rests than a puzzle allows, and every buoy has passed the test for
-  being on the sandbank.
+  tune, one after another. Each note of each beat is measured once, from that beat's samples. The
+  measure itself, which is rounded to a whole number, is only tested.
+- A sleeper wakes exactly when some sample is over its limit.
+- A puzzle is solved exactly when every waiting whale answers and no sleeper wakes, however many
+  there are. That the page asks this of all its whales, and acts on the answer, is only tested.
+- One answer is made for each whale that answers, only from such a whale's tune, and one grumble if
+  anyone wakes. If nobody answers or wakes, there's no reply. How the replies sound, and that
+  they're all played whichever whale you're listening as, is only tested.
+- Only singing the call can mark a puzzle as solved, and only after its step of playing a sound has
+  ended. That this step plays the whole call is only tested.
+- There are never more buoys or rests than a choir's limits allow, every buoy is on its sandbank,
+  and a change to a buoy that keeps to those limits is made. That the page uses the open puzzle's
+  limits, even for saved buoys, is only tested.
+- Each of the ten puzzles has just one waiting whale.
 
-The proofs cover calls that return, and don't rule out a panic.
+The proofs cover calls that return, and don't rule out a panic. The one about marking a puzzle
+assumes Stet's experimental model of a page.
+
+### Checked at run time
+
+- Each time that an open-sea puzzle is made, it's checked that its solution works and that its first
+  buoy doesn't. It's proved that no puzzle gets past that check. That the search for one ends is
+  only tested, for the first 60.
 
 ### Only tested
 
-- The samples match a separate floating-point model, on generated buoys, calls and cliffs.
-- The page hands the speaker the samples of the whale that you're listening as. That test has a fake
-  speaker. Web Audio's real output was measured once by hand, and matched the page's figures.
-- The figures, plots, controls, saving and Undo.
-- Each of the ten puzzles can be solved. An open-sea puzzle's solution is checked each time that
-  it's made, and that the search for one ends is tested for the first 60.
+- The samples, and each note's measured loudness, match separate floating-point models on generated
+  buoys, calls and cliffs. About 2% of a note can leak into the measure of another in its beat.
+- The page hands the speaker the samples of the whale that you're listening as, and then everyone's
+  replies. A call that's stopped, changed or left for another puzzle isn't judged.
+- What comes out is that sum, at one gain for a call and a hush alike, after a fade-in of a few
+  hundredths of a second. test/sound.mjs plays puzzle 1 on the built page, records Web Audio's
+  output, and compares it with a model sample by sample. It also listens to loops, changes, stops
+  and the answer. It renders offline, so it doesn't try a sound card or a browser's autoplay rules.
+- The ten puzzles' answers aren't loud enough to be clipped.
+- The figures, plots, controls, Undo and saving, with two tabs at once too.
+- Each of the ten puzzles can be solved, and the first three of the open sea keep their whales.
 - The water's glow is an approximation by steady waves, and judges nothing. In the tests it's within
-  8 of the true loudness, or 25 by a cliff, where one buoy at full volume is 100.
+  8 of the true loudness, or 25 by a cliff.
 
 ## The code
 
