@@ -39,7 +39,8 @@ and whales cast no shadows.
   one, and nothing arrives that no buoy sang. Each is late by its buoy's delay plus its route's
   length, and is as faint as that length makes it. Working out the length is only tested.
 - Every whale in a scene is given its own arrivals. Every sample at a whale is their sum, and none
-  of them is cut off or runs into the next beat. The shape of a single arrival's wave is only tested.
+  of them is cut off or runs into the next beat. The shape of a single arrival's wave is only
+  tested.
 - No call is louder than 720, where one buoy at full volume is 100. That the speaker's full scale is
   720, so that no call is clipped, is only tested.
 - A whale answers exactly when the loud enough notes that are measured in those samples are its

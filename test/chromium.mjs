@@ -38,7 +38,7 @@ function messagesFrom(pipe) {
   return messages
 }
 
-// Calls `use` with a function that loads the site afresh, with `script` run ahead of the site's own.
+// Calls `use` with a function that loads the site afresh, with `script` run ahead of its own.
 // That in turn gives a function that evaluates an expression in the page.
 export async function withSite(folder, script, use) {
   const server = await serve(folder)

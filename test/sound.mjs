@@ -48,14 +48,15 @@ const strays = (sound, model, start) => peak(sound.map((sample, i) => sample - m
 function expectSound(sound, model, start = 0) {
   assert(sound.length >= beat / 4, "too little was recorded")
   const error = strays(sound, model, start)
-  assert(error <= tolerance, `it's off by ${error.toFixed(2)}, and peaks at ${peak(sound).toFixed(2)}`)
+  assert(error <= tolerance, `it's off by ${error}, and peaks at ${peak(sound)}`)
 }
 
 // Expects the model to begin soon after `earliest`, and says when it did.
 function expectStart(sound, model, earliest = 0) {
   const from = earliest + beat / 4
   const part = sound.slice(from, from + beat / 4)
-  const errors = Array.from({ length: latency }, (_, late) => strays(part, model, earliest + late - from))
+  const errors =
+    Array.from({ length: latency }, (_, late) => strays(part, model, earliest + late - from))
   const start = earliest + errors.indexOf(Math.min(...errors))
   expectSound(sound, fadedIn(model), start)
   return start
@@ -128,8 +129,9 @@ const tests = {
 
   async "a call that nobody replies to is heard just once, even after a move"(record) {
     const [, sung, after] = await record(
-      { slide: "Volume of A", to: 10 }, { slide: "Volume of B", to: 10 }, { click: "Sing the call" },
-      { wait: 1.6 }, { click: "Barnaby" }, { wait: 0.6 }, { wait: 1 },
+      { slide: "Volume of A", to: 10 }, { slide: "Volume of B", to: 10 },
+      { click: "Sing the call" }, { wait: 1.6 },
+      { click: "Barnaby" }, { wait: 0.6 }, { wait: 1 },
     )
     assert.equal(Math.ceil(peak(sung)), 11)
     expectSound(after, silence)
