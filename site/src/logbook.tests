@@ -77,3 +77,13 @@ test "a tab that has missed another's win doesn't erase it" {
   tab.reload()
   expect tab.texts(css(".solved")) == ["1", "4"]
 }
+
+test "a nudge or an Undo doesn't erase what another tab did in the same puzzle" {
+  one = open_puzzle(1)
+  one.click("Volume of A, less")
+  other = open_puzzle(1)
+  other.type("Delay of B", "41")
+  if each(true, false) { one.click("Volume of A, less") } else { one.press("ctrl+z") }
+  other.reload()
+  expect readings(other)[2] == "2.05 ms"
+}
