@@ -1,3 +1,4 @@
+import random
 import test_tabs { css, wait }
 import ./playing { open_puzzle, open_solution, readings }
 
@@ -86,4 +87,61 @@ test "a nudge or an Undo doesn't erase what another tab did in the same puzzle" 
   if each(true, false) { one.click("Volume of A, less") } else { one.press("ctrl+z") }
   other.reload()
   expect readings(other)[2] == "2.05 ms"
+}
+
+// `undoable` is the volumes from before each of this tab's changes that it may still take back.
+data Player { puzzle: Int = 1, undoable: List<List<Int>> = [] }
+
+test "tabs that take turns at random share one set of buoys, and undo only their own changes" {
+  set_time_limit(120s)
+  var rng = random.new(each(1, 2))
+  tabs = [open_puzzle(1), open_puzzle(1)]
+  var players = [Player {}, Player {}]
+  var volumes: Map<Int, List<Int>> = Map.of([1, 3], puzzle => (puzzle, [100, 100]))
+  for turn in 0..40 {
+    who = rng.below(2)
+    (tab, puzzle) = (tabs[who], players[who].puzzle)
+    before = copy volumes[puzzle]
+    match rng.below(6) {
+      0 => {
+        players[who] = Player { puzzle: if puzzle == 1 { 3 } else { 1 } }
+        tab.click("Puzzle {players[who].puzzle}")
+      }
+      1 | 2 => {
+        tab.press("ctrl+z")
+        volumes[puzzle] = players[who].undoable.pop() else before
+      }
+      else => {
+        // The buoys alternate, so that each change is a step of its own.
+        buoy = players[who].undoable.size % 2
+        tab.type("Volume of {choir.letter(buoy)}", "{turn}")
+        volumes[puzzle][buoy] = turn
+        players[who].undoable.push(before)
+      }
+    }
+
+    if volumes[puzzle] != before and players[1 - who].puzzle == puzzle {
+      players[1 - who].undoable.clear()
+    }
+
+    for i, player in players {
+      shown = readings(tabs[i]).filter(it => it.ends_with("%"))
+      expect shown == volumes[player.puzzle].map(volume => "{volume}%")
+      expect tabs[i].is_disabled("Undo") == player.undoable.is_empty()
+    }
+  }
+}
+
+test "a tab that has missed another's buoys starts from them, whatever it does next" {
+  set_time_limit(120s)
+  tab = open_puzzle(10)
+  tab.type("Volume of A", "9")
+  elsewhere = tab.stored(:local, "logbook")
+  tab.click("Start over")
+  tab.type("Delay of B", "5")
+  tab.press("ctrl+z")
+  tab.store(:local, "logbook", elsewhere, is_heard: false)
+  tab.click(each("Delay of A, more", "Moor C", "Haul in B", "Undo", "Redo"))
+  tab.reload()
+  expect readings(tab)[1] == "9%"
 }
