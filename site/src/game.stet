@@ -59,11 +59,22 @@ fn remembered_choir() -> Choir {
   Choir.of(@puzzle.limits, buoys) else @puzzle.starting_choir()
 }
 
-task remember_buoys {
-  restart on @singers
+task follow_other_tabs {
+  restart on logbook.buoys_in(@number)
 
-  if @singers != remembered_choir() { logbook.record_buoys(@number, @singers.buoys) }
+  catch_up()
 }
+
+// Takes the buoys that another tab has saved. Undo starts afresh, or it would erase them.
+fn catch_up() {
+  logbook.read_again()
+  if @singers == remembered_choir() { return }
+  @singers = remembered_choir()
+  @history.clear()
+  end_gesture()
+}
+
+fn remember_buoys() { logbook.record_buoys(@number, @singers.buoys) }
 
 pub fn listen_as(whale: Int) { @listener = whale }
 
@@ -93,36 +104,37 @@ pub fn moor() { change(none, (edit it) => it.moor()) }
 
 pub fn haul_in() { change(none, (edit it) => it.haul_in()) }
 
-pub fn start_over() { replace_with(@puzzle.starting_choir(), none) }
+pub fn start_over() { change(none, (edit it) => it = @puzzle.starting_choir()) }
 
-pub fn show_solution() { replace_with(@puzzle.solving_choir(), none) }
+pub fn show_solution() { change(none, (edit it) => it = @puzzle.solving_choir()) }
 
 pub fn end_gesture() { @gesture = none }
 
 pub fn step_back() {
-  @history.undo(edit @singers)
+  catch_up()
+  if @history.undo(edit @singers) { remember_buoys() }
   end_gesture()
 }
 
 pub fn step_forward() {
-  @history.redo(edit @singers)
+  catch_up()
+  if @history.redo(edit @singers) { remember_buoys() }
   end_gesture()
 }
 
 fn change_buoy(index: Int, part_of: Gesture?, changed: fn(Buoy) -> Buoy) {
-  buoy = changed(@singers.buoys.get(index) else return)
-  change(part_of, (edit it) => it.set(index, buoy))
+  change(part_of, (edit it) => {
+    if it.buoys.get(index) is some(buoy) { it.set(index, changed(buoy)) }
+  })
 }
 
 fn change(part_of: Gesture?, make_change: fn(edit Choir)) {
+  catch_up()
   var changed = copy @singers
   make_change(edit changed)
-  replace_with(changed, part_of)
-}
-
-fn replace_with(changed: Choir, part_of: Gesture?) {
   if changed == @singers { return }
   if part_of is none or part_of != @gesture { @history.record(@singers) }
   @gesture = part_of
   @singers = changed
+  remember_buoys()
 }

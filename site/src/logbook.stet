@@ -9,6 +9,9 @@ Logbook is Json
 
 live saved = storage.slot("logbook", Logbook {})
 
+// A tab that was asleep may not have been told what the others saved.
+pub fn read_again() { @saved.read_again() }
+
 pub fn last_opened() -> Int { @saved.value.last_opened }
 
 pub fn is_solved(number: Int) -> Bool { @saved.value.solved.has(number) }

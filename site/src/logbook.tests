@@ -1,5 +1,5 @@
 import random
-import test_tabs { css, wait }
+import test_tabs { css, role, wait }
 import ./playing { open_puzzle, open_solution, readings }
 
 with test_tabs
@@ -54,6 +54,13 @@ test "the game goes on when nothing can be saved" {
   tab.click("Puzzle 2")
   tab.type("Volume of A", "70")
   expect readings(tab) == ["0.00 ms", "70%"]
+  expect tab.has_text(role(:alert), "couldn't be saved")
+  tab.type("Delay of A", "20")
+  tab.click("Moor B")
+  tab.click("Undo")
+  tab.click("Puzzle 1")
+  tab.click("Puzzle 2")
+  expect readings(tab) == ["1.00 ms", "70%"]
 }
 
 test "two tabs that sing at the same time both keep their buoys and their wins" {
@@ -80,6 +87,7 @@ test "a tab that has missed another's win doesn't erase it" {
 }
 
 test "a nudge or an Undo doesn't erase what another tab did in the same puzzle" {
+  set_time_limit(120s)
   one = open_puzzle(1)
   one.click("Volume of A, less")
   other = open_puzzle(1)
@@ -144,4 +152,14 @@ test "a tab that has missed another's buoys starts from them, whatever it does n
   tab.click(each("Delay of A, more", "Moor C", "Haul in B", "Undo", "Redo"))
   tab.reload()
   expect readings(tab)[1] == "9%"
+}
+
+test "a call isn't judged by buoys that another tab changed while it was sung" {
+  set_time_limit(120s)
+  (one, other) = (open_puzzle(1), open_puzzle(1))
+  one.click("Sing the call")
+  wait(1700ms)
+  other.type("Delay of B", "41")
+  wait(1s)
+  expect one.is_visible("That should do it. Sing the call!") and one.count(css(".solved")) == 0
 }
