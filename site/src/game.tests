@@ -1,4 +1,4 @@
-import test_tabs { css }
+import test_tabs { css, wait }
 import ./playing { open_puzzle, readings }
 
 with test_tabs
@@ -50,4 +50,14 @@ test "the open sea has a new puzzle at each press, and passes over solved ones" 
   tab.click("Open sea")
   tab.reload()
   expect tab.is_visible("Open sea 3")
+}
+
+test "Undo comes back to a winning delay that was nudged after the call" {
+  tab = open_puzzle(1)
+  tab.type("Delay of B", "41")
+  tab.click("Sing the call")
+  wait(2300ms)
+  tab.press_in("Delay of B", "end")
+  tab.click("Undo")
+  expect readings(tab)[2] == "2.05 ms"
 }
