@@ -61,3 +61,22 @@ test "Undo comes back to a winning delay that was nudged after the call" {
   tab.click("Undo")
   expect readings(tab)[2] == "2.05 ms"
 }
+
+test "buoys that were sung are a step of Undo, whichever control made them" {
+  set_time_limit(120s)
+  tab = open_puzzle(8)
+  for (control, key) in [
+    ("Buoy A", "up"),
+    ("Delay of A", "right"),
+    ("Volume of B", "left"),
+    ("Rest of B", "right"),
+  ] {
+    tab.press_in(control, key)
+    sung = (readings(tab), tab.attribute("Buoy A", "transform"))
+    tab.press("s")
+    tab.press_in(control, key)
+    expect (readings(tab), tab.attribute("Buoy A", "transform")) != sung
+    tab.press("ctrl+z")
+    expect (readings(tab), tab.attribute("Buoy A", "transform")) == sung
+  }
+}
