@@ -47,6 +47,9 @@ pub fn listen() {
 pub action sing() {
   restart if running
 
+  // Undo can then come back to the buoys that were sung.
+  game.end_gesture()
+
   Speaker.stop()
   Speaker.wake()
   enter(:spreading)
