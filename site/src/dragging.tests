@@ -35,3 +35,10 @@ test "the arrow keys move a buoy, and farther with Shift" {
   tab.press_in("Buoy B", "shift+down")
   expect tab.attribute("Buoy B", "transform") == "translate(129 218)"
 }
+
+test "the up arrow doesn't bounce a buoy back down from the sandbank's edge" {
+  tab = open_puzzle(1)
+  for _ in 0..4 { tab.press_in("Buoy A", "shift+up") }
+  for _ in 0..3 { tab.press_in("Buoy A", "up") }
+  expect tab.attribute("Buoy A", "transform") == "translate(130 110)"
+}
