@@ -3,7 +3,7 @@ import extra/undo
 import ./logbook
 import ./rules/choir { Buoy, Choir }
 import ./rules/open_sea
-import ./rules/sea { Point }
+import ./rules/sea { Direction, Point }
 import ./rules/voyage
 
 // The voyage's puzzles are numbered from 1, and the open sea's carry on from them.
@@ -83,6 +83,11 @@ pub fn look_at(chosen: Int) { @beat = chosen }
 pub fn move_buoy(index: Int, to: Point) {
   at = @singers.limits.bank.nearest(to)
   change_buoy(index, :moving(index), buoy => Buoy { ..buoy, at })
+}
+
+pub fn walk_buoy(index: Int, direction: Direction, steps: u8) {
+  bank = @puzzle.limits.bank
+  change_buoy(index, :moving(index), it => Buoy { ..it, at: bank.walk(it.at, direction, steps) })
 }
 
 pub fn set_delay(index: Int, ticks: Int) {

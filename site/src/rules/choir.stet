@@ -1,7 +1,7 @@
 // The player's buoys, and the limits that a puzzle puts on them.
 import json { Json }
 import math { tau }
-import ./sea { Point }
+import ./sea { Direction, Point }
 
 pub const most_buoys = 4
 pub const longest_delay = 160
@@ -27,13 +27,30 @@ pub fn Bank.holds(self, point: Point) -> Bool {
   across * across + down * down <= @radius * @radius
 }
 
-// The point itself if it's on the bank, and otherwise the nearest place along the bank's edge.
+// The point itself if it's on the bank, and otherwise a place just inside the nearest edge.
 pub fn Bank.nearest(self, point: Point) -> Point {
   if @holds(point) { return point }
   angle = F64(point.y - @center.y).atan2(F64(point.x - @center.x))
 
   // Staying a unit inside the edge leaves room for rounding.
   @toward(angle, F64(@radius - 1))
+}
+
+pub fn Bank.walk(self, from: Point, direction: Direction, steps: u8) -> Point {
+  // It goes straight that way, and never backward or too far.
+  spec gone = (result.x - from.x).abs() + (result.y - from.y).abs()
+  claim gone <= steps
+  claim result.x == from.x + gone * direction.x and result.y == from.y + gone * direction.y
+
+  // It stays on the bank, and stops short only where the next step would leave the bank or the sea.
+  claim result == from or @holds(result)
+  claim every next: Point {
+    is_next = next.x == result.x + direction.x and next.y == result.y + direction.y
+    if is_next and gone < steps { not @holds(next) }
+  }
+
+  (x, y) = (from.x + direction.x * steps, from.y + direction.y * steps)
+  @nearest(Point.nearest(F64(x), F64(y)))
 }
 
 pub fn Bank.toward(self, angle: F64, distance: F64) -> Point {

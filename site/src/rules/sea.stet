@@ -19,6 +19,13 @@ pub type Distance = Int where 0 <= it <= longest_route
 pub type Cliff = north | east
 pub type Route = direct | echo(Cliff)
 
+pub table Direction | x: Int | y: Int {
+  left              | -1     | 0
+  right             | 1      | 0
+  up                | 0      | -1
+  down              | 0      | 1
+}
+
 pub fn Point.new(x: X, y: Y) -> Point { Point { x, y } }
 
 // The point of the chart that's nearest to a position, which may be outside it.

@@ -4,7 +4,7 @@ import ../game
 import ../playback
 import ../rules/hearing { Hearing, Reaction }
 import ../rules/choir { Buoy, letter }
-import ../rules/sea { Point }
+import ../rules/sea { Direction, Point }
 import ./scenery { CliffFace, Sandbank }
 import ./water { Water }
 import ./whale { WhaleFigure }
@@ -77,22 +77,20 @@ view Answer(at: Point) {
   </g>
 }
 
-table direction(key: Str) -> (F64, F64)? {
-  "ArrowLeft"  => (-1.0, 0.0)
-  "ArrowRight" => (1.0, 0.0)
-  "ArrowUp"    => (0.0, -1.0)
-  "ArrowDown"  => (0.0, 1.0)
+table direction_of(key: Str) -> Direction? {
+  "ArrowLeft"  => :left
+  "ArrowRight" => :right
+  "ArrowUp"    => :up
+  "ArrowDown"  => :down
   else         => none
 }
 
 // The empty `on.pointermove` makes a held buoy follow the pointer even outside the chart.
 view BuoyMarker(index: Int, buoy: Buoy) {
   fn steer(event: KeyEvent) {
-    (across, down) = direction(event.key) else return
+    direction = direction_of(event.key) else return
     event.prevent_default()
-    step = if event.shift { 10.0 } else { 1.0 }
-    to = Point.nearest(F64(buoy.at.x) + across * step, F64(buoy.at.y) + down * step)
-    game.move_buoy(index, to)
+    game.walk_buoy(index, direction, if event.shift { 10 } else { 1 })
   }
 
   <g
