@@ -34,6 +34,9 @@ test "the arrow keys move a buoy, and farther with Shift" {
   tab.press_in("Buoy B", "left")
   tab.press_in("Buoy B", "shift+down")
   expect tab.attribute("Buoy B", "transform") == "translate(129 218)"
+  tab.press_in("Buoy B", "shift+right")
+  tab.press_in("Buoy B", "up")
+  expect tab.attribute("Buoy B", "transform") == "translate(139 217)"
 }
 
 test "the up arrow doesn't bounce a buoy back down from the sandbank's edge" {

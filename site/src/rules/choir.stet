@@ -49,8 +49,16 @@ pub fn Bank.walk(self, from: Point, direction: Direction, steps: u8) -> Point {
     if is_next and gone < steps { not @holds(next) }
   }
 
-  (x, y) = (from.x + direction.x * steps, from.y + direction.y * steps)
-  @nearest(Point.nearest(F64(x), F64(y)))
+  var at = from
+  for done in 0..Int(steps) {
+    invariant at.x == from.x + done * direction.x and at.y == from.y + done * direction.y
+
+    ahead = at.beside(direction) else break
+    if not @holds(ahead) { break }
+    at = ahead
+  }
+
+  at
 }
 
 pub fn Bank.toward(self, angle: F64, distance: F64) -> Point {

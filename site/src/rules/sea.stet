@@ -33,6 +33,11 @@ pub fn Point.nearest(x: F64, y: F64) -> Point {
   Point(x.round().to_int_clamped(0, width), y.round().to_int_clamped(0, height))
 }
 
+// The next point in that direction, or none at the chart's edge.
+pub fn Point.beside(self, direction: Direction) -> Point? {
+  Point(try X.of(@x + direction.x), try Y.of(@y + direction.y))
+}
+
 pub fn routes(cliff: Cliff?) -> List<Route> {
   if cliff is some(side) { [:direct, :echo(side)] } else { [:direct] }
 }
