@@ -45,3 +45,16 @@ test "the up arrow doesn't bounce a buoy back down from the sandbank's edge" {
   for _ in 0..3 { tab.press_in("Buoy A", "up") }
   expect tab.attribute("Buoy A", "transform") == "translate(130 110)"
 }
+
+test "a new buoy doesn't stick to the mouse because one was undone in mid-drag" {
+  tab = open_puzzle(2)
+  tab.click("Moor B")
+  point(tab, 185.0, 200.0)
+  tab.pointer_down()
+  tab.press("ctrl+z")
+  tab.point_at(css("h1"), 5.0, 5.0)
+  tab.pointer_up()
+  tab.click("Moor B")
+  point(tab, 100.0, 230.0)
+  expect tab.attribute("Buoy B", "transform") == "translate(185 200)"
+}
