@@ -58,3 +58,27 @@ test "a new buoy doesn't stick to the mouse because one was undone in mid-drag" 
   point(tab, 100.0, 230.0)
   expect tab.attribute("Buoy B", "transform") == "translate(185 200)"
 }
+
+test "no buoy moves once the button is up, whatever interrupted its drag" {
+  set_time_limit(120s)
+  (away, back) = each(
+    ("Haul in B", "Moor B"),
+    ("Start over", "Moor B"),
+    ("Puzzle 5", "Puzzle 2"),
+    ("Puzzle 1", "Puzzle 2"),
+    ("Hint", "I'll try that"),
+  )
+  tab = open_puzzle(2)
+  tab.click("Moor B")
+  for released_over in ["#chart", "h1"] {
+    point(tab, 185.0, 200.0)
+    tab.pointer_down()
+    tab.press_in(away, "enter")
+    tab.point_at(css(released_over), 20.0, 20.0)
+    tab.pointer_up()
+    tab.press_in(back, "enter")
+    point(tab, 180.0, 205.0)
+    point(tab, 100.0, 230.0)
+    expect tab.attribute("Buoy B", "transform") == "translate(185 200)"
+  }
+}
