@@ -23,7 +23,7 @@ pub fn grab(buoy: Int, from: Point, event: PointerEvent) {
 // The event has to be the chart's, since its width gives the scale.
 pub fn follow(event: PointerEvent) {
   held = @hold else return
-  if held.pointer != event.id or held.puzzle != game.number { return }
+  if held.pointer != event.id { return }
   scale = F64(sea.width) / event.width
   x = F64(held.from.x) + (event.client_x - held.client_x) * scale
   y = F64(held.from.y) + (event.client_y - held.client_y) * scale
@@ -32,4 +32,12 @@ pub fn follow(event: PointerEvent) {
 
 pub fn release(event: PointerEvent) {
   if @hold?.pointer == event.id { @hold = none }
+}
+
+// The chart may never hear the release of a buoy that has gone.
+task drop_a_lost_buoy {
+  run while @hold is some(held)
+    and (held.puzzle != game.number or held.buoy >= game.singers.buoys.size)
+
+  @hold = none
 }

@@ -69,16 +69,21 @@ test "no buoy moves once the button is up, whatever interrupted its drag" {
     ("Hint", "I'll try that"),
   )
   tab = open_puzzle(2)
-  tab.click("Moor B")
-  for released_over in ["#chart", "h1"] {
+
+  // The button is let go over the chart, and then above it.
+  for released_y in [400.0, 5.0] {
+    tab.click("Start over")
+    tab.click("Moor B")
     point(tab, 185.0, 200.0)
     tab.pointer_down()
     tab.press_in(away, "enter")
-    tab.point_at(css(released_over), 20.0, 20.0)
+    front = css(if away == "Hint" { "dialog" } else { "html" })
+    corner = tab.bounding_box(front)
+    tab.point_at(front, 100.0 - corner.x, released_y - corner.y)
     tab.pointer_up()
     tab.press_in(back, "enter")
-    point(tab, 180.0, 205.0)
+    moored = tab.attribute("Buoy B", "transform")
     point(tab, 100.0, 230.0)
-    expect tab.attribute("Buoy B", "transform") == "translate(185 200)"
+    expect tab.attribute("Buoy B", "transform") == moored
   }
 }
