@@ -46,3 +46,14 @@ test "random play doesn't break the page" {
   tab.set_frame_rate(2)
   tab.run_random_steps(40)
 }
+
+test "a phone on its side can be scrolled past the chart" {
+  tab = open_puzzle(1)
+  tab.resize(844, 340)
+  tab.scroll_by(css("h1"), 0.0, 200.0)
+  (page, before) = (css(".page"), tab.bounding_box(css("#chart")).y)
+  tab.finger_down(page, 740.0, 500.0)
+  tab.finger_move(page, 740.0, 300.0)
+  tab.finger_up()
+  expect tab.bounding_box(css("#chart")).y < before - 100.0
+}
