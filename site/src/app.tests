@@ -57,3 +57,19 @@ test "a phone on its side can be scrolled past the chart" {
   tab.finger_up()
   expect tab.bounding_box(css("#chart")).y < before - 100.0
 }
+
+test "in a window of any shape, the chart leaves a quarter of the height to scroll by" {
+  set_time_limit(120s)
+  tab = open_puzzle(1)
+  for width in [320, 568, 700, 900, 901, 1180, 1920] {
+    for height in [280, 340, 430, 700, 1100] {
+      tab.resize(width, height)
+      chart = tab.bounding_box(css("#chart"))
+      expect 140.0 < chart.height <= 0.75 * F64(height)
+      expect tab.bounding_box(css("#water")) == chart
+
+      // A drag is scaled by the width alone.
+      expect chart.width.is_near(2.0 * chart.height, 0.1)
+    }
+  }
+}
