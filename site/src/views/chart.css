@@ -9,6 +9,9 @@
 
 #chart { position: relative; display: block; width: 100%; touch-action: none }
 
+/* A finger can't scroll by the chart, so it has to leave some of a low window free. */
+@media (max-height: 700px) { .chart { width: min(100%, 2 * 74svh); margin-inline: auto } }
+
 .listener { fill: #ffffff14; stroke: #fff; stroke-width: 1.2; stroke-dasharray: 4 3 }
 
 .front { fill: none; stroke: var(--buoy); stroke-width: 2; pointer-events: none }
