@@ -1,5 +1,5 @@
 import test_tabs { css, open_tab, wait }
-import ./playing { open_puzzle, readings }
+import ./playing { open_puzzle, open_solution, readings }
 
 with test_tabs
 
@@ -72,4 +72,14 @@ test "in a window of any shape, the chart leaves a quarter of the height to scro
       expect chart.width.is_near(2.0 * chart.height, 0.1)
     }
   }
+}
+
+test "Shift+Tab doesn't leave a slider under the pinned chart" {
+  tab = open_solution(8)
+  tab.resize(700, 720)
+  tab.focus("Start over")
+  tab.scroll_by(css("#chart"), 0.0, 2000.0)
+  for _ in 0..14 { tab.press("shift+tab") }
+  expect tab.is_focused("Delay of A")
+  expect not tab.bounding_box("Delay of A").overlaps(tab.bounding_box(css("#chart")))
 }
