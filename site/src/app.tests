@@ -1,4 +1,4 @@
-import test_tabs { css, open_tab, wait }
+import test_tabs { css, open_tab, role, wait }
 import ./playing { open_puzzle, open_solution, readings }
 
 with test_tabs
@@ -82,4 +82,21 @@ test "Shift+Tab doesn't leave a slider under the pinned chart" {
   for _ in 0..14 { tab.press("shift+tab") }
   expect tab.is_focused("Delay of A")
   expect not tab.bounding_box("Delay of A").overlaps(tab.bounding_box(css("#chart")))
+}
+
+test "every stop of the Tab key can be seen, in both directions and in each layout" {
+  set_time_limit(120s)
+  (width, height) = each((700, 720), (360, 640), (844, 340), (1366, 700))
+  tab = open_solution(8)
+  tab.resize(width, height)
+  tab.focus("Hint")
+  for (key, last) in [("tab", "Start over"), ("shift+tab", "Hint")] {
+    loop {
+      tab.press(key)
+      box = tab.bounding_box(css(":focus"))
+      expect box.y + box.height > 0.0 and box.y < F64(height)
+      expect box.overlaps(tab.bounding_box(css("#chart"))) == (tab.count(css(".buoy:focus")) == 1)
+      if tab.is_focused(role(:button, last)) { break }
+    }
+  }
 }
