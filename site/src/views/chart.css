@@ -39,4 +39,9 @@
 
 @keyframes ring { from { scale: 0 } to { scale: 7; opacity: 0 } }
 
-@media (max-width: 900px) and (orientation: portrait) { .chart { position: sticky; top: 0; z-index: 1 } }
+@media (max-width: 900px) and (orientation: portrait) {
+  .chart { position: sticky; top: 0; z-index: 1 }
+
+  /* This is the chart's height, so that the focus is scrolled out from under it. */
+  :global(html) { scroll-padding-top: 50vw }
+}
