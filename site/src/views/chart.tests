@@ -38,3 +38,12 @@ test "the chart keeps up with the call as it's sung" {
   wait(1200ms)
   expect tab.texts(css(".buoy.silent")) == ["A"]
 }
+
+test "the call is seen to spread, though the first buoy to start is turned right down" {
+  tab = open_puzzle(9)
+  tab.type("Volume of A", "0")
+  tab.type("Rest of B", "2")
+  tab.click("Sing the call")
+  wait(500ms)
+  expect tab.count(css(".front")) == 1
+}
