@@ -47,3 +47,19 @@ test "the call is seen to spread, though the first buoy to start is turned right
   wait(500ms)
   expect tab.count(css(".front")) == 1
 }
+
+test "the buoys that are seen to start the call are those that are heard first" {
+  set_time_limit(120s)
+  volumes = each([100, 100], [0, 1], [1, 0], [0, 0])
+  tab = open_puzzle(9)
+  for i, volume in volumes { tab.type("Volume of {letter(i)}", "{volume}") }
+  for rests in [[0, 2], [1, 1], [2, 1]] {
+    for i, beats in rests { tab.type("Rest of {letter(i)}", "{beats}") }
+    tab.click("Sing the call")
+    wait(200ms)
+    for i in 0..2 {
+      is_first = volumes[i] > 0 and (volumes[1 - i] == 0 or rests[i] <= rests[1 - i])
+      expect (tab.count(css(".front.buoy-{i}")) == 1) == is_first
+    }
+  }
+}
