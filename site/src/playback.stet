@@ -29,7 +29,7 @@ pub live playhead: Int? = match @stage {
 
 // The beat that the water shows, and how far its waves have spread.
 pub live lit_beat = match @stage {
-  :spreading => game.singers.buoys.map(buoy => Int(buoy.rests)).min() else 0
+  :spreading => game.singers.buoys.filter(it => it.volume > 0).map(it => Int(it.rests)).min() else 0
   :calling => min(@ticks / beat_ticks, game.beats - 1)
   :quiet | :listening | :replying | :finished => game.beat
 }
