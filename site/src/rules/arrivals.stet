@@ -28,6 +28,11 @@ pub data Arrival {
 pub fn Arrival.start(self) -> Int { @beat * beat_ticks + @lag }
 
 pub fn Arrival.sample_at(self, tick: Int) -> Int {
+  // It's the note itself, with all of its lag and all of its strength.
+  claim every age in 0..note_ticks {
+    if tick == @beat * beat_ticks + @lag + age { result == @strength * @note.sample_at(age) }
+  }
+
   claim result.abs() <= @strength * song.crest
   claim result == 0 or @start() <= tick < @start() + note_ticks
 

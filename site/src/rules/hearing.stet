@@ -38,6 +38,8 @@ pub type Hearing {
   claim every tick in 0..@samples.size { @samples[tick] == sum_at(@arrivals, tick) }
   claim every arrival in @arrivals { arrival.start() + song.note_ticks <= @samples.size }
   claim @notes == ear.notes_in(@samples)
+  // An ear measures only whole beats, so any samples past those would be played but not judged.
+  claim @samples.size % beat_ticks == 0
   claim @peak == ear.peak(@samples)
   claim every sample in @samples { sample.abs() <= @peak * height_per_loudness }
   claim every sample in @samples { sample.abs() <= loudest * height_per_loudness }

@@ -31,6 +31,9 @@ pub fn Puzzle.solving_choir(self) -> Choir {
 }
 
 pub fn Puzzle.is_solved_by(self, buoys: [Buoy]) -> Bool {
+  // It's the page's own verdict, from all of the puzzle's whales.
+  claim result
+    == (Choir.of(@limits, buoys) is some(allowed) and hearing.is_solved(@scene.hearings(allowed)))
   claim if result { @limits.allow(buoys) }
 
   choir = Choir.of(@limits, buoys) else return false
