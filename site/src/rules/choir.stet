@@ -105,6 +105,10 @@ pub fn Choir.set(edit self, index: Int, buoy: Buoy) {
 
 // Moors one more buoy, well clear of the others.
 pub fn Choir.moor(edit self) {
+  claim @limits == old @limits
+  claim old @buoys.size <= @buoys.size <= old @buoys.size + 1
+  claim every i, buoy in old @buoys { @buoys[i] == buoy }
+
   bank = @limits.bank
   spots = List.filled_by(8, i => bank.toward(tau * F64(i) / 8.0, F64(bank.radius) * 0.6))
   at = spots.max_by(spot => clearance(spot, @buoys)) else bank.center
@@ -116,7 +120,12 @@ fn clearance(spot: Point, buoys: [Buoy]) -> Int {
 }
 
 // Hauls in the newest buoy, so that the others keep their letters.
-pub fn Choir.haul_in(edit self) { _ = @buoys.pop() }
+pub fn Choir.haul_in(edit self) {
+  claim @limits == old @limits
+  claim @buoys == (old @buoys)[..max(0, old @buoys.size - 1)]
+
+  _ = @buoys.pop()
+}
 
 pub table letter(index: Int) -> Str {
   0    => "A"
