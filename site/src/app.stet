@@ -14,8 +14,8 @@ import ./views/masthead { Masthead }
 with Speaker = BrowserSpeaker {}
 
 // A puzzle is marked as solved only by singing its call, and only after that has been played.
-claim never uses logbook.record_solved except [playback.sing]
-claim before logbook.record_solved(_) { playback.play_through returned _ }
+claim never uses logbook.record_call except [playback.sing]
+claim before logbook.record_call(_, _) { playback.play_through returned _ }
 
 view Page() {
   <div class="page dark" on.keydown={commands.press(event)}>

@@ -2,10 +2,41 @@
 import json { Json }
 import storage
 import ./rules/choir { Buoy }
+import ./rules/hearing { Hearing }
 
 // Puzzles are known by their numbers.
 data Logbook { last_opened: Int = 1, solved: List<Int> = [], buoys: Map<Int, List<Buoy>> = Map() }
 Logbook is Json
+
+fn Logbook.note_opening(edit self, number: Int) {
+  claim identical(self, Logbook { ..old self, last_opened: number })
+
+  @last_opened = number
+}
+
+fn Logbook.note_buoys(edit self, number: Int, buoys: [Buoy]) {
+  claim @buoys.get(number) is some(kept) and kept == buoys
+
+  // No win is gained or lost, and nor are another puzzle's buoys.
+  claim identical(self, Logbook { ..old self, buoys: @buoys })
+  claim every other: Int {
+    other == number or @buoys.get(other) == (old @buoys).get(other)
+  }
+
+  @buoys[number] = buoys
+}
+
+fn Logbook.note_call(edit self, number: Int, hearings: [Hearing]) {
+  // A call wins only its own puzzle, and only if it's a solution. No win is ever taken back.
+  claim every puzzle: Int {
+    @solved.has(puzzle)
+      == ((old @solved).has(puzzle) or (puzzle == number and hearing.is_solved(hearings)))
+  }
+
+  claim identical(self, Logbook { ..old self, solved: @solved })
+
+  if hearing.is_solved(hearings) and not @solved.has(number) { @solved.push(number) }
+}
 
 live saved = storage.slot("logbook", Logbook {})
 
@@ -18,10 +49,12 @@ pub fn is_solved(number: Int) -> Bool { @saved.value.solved.has(number) }
 
 pub fn buoys_in(number: Int) -> List<Buoy>? { @saved.value.buoys.get(number) }
 
-pub fn record_opening(number: Int) { @saved.change(it => it.last_opened = number) }
+pub fn record_opening(number: Int) { @saved.change(it => it.note_opening(number)) }
 
-pub fn record_buoys(number: Int, buoys: [Buoy]) { @saved.change(it => it.buoys[number] = buoys) }
+pub fn record_buoys(number: Int, buoys: [Buoy]) {
+  @saved.change(it => it.note_buoys(number, buoys))
+}
 
-pub fn record_solved(number: Int) {
-  @saved.change(it => if not it.solved.has(number) { it.solved.push(number) })
+pub fn record_call(number: Int, hearings: [Hearing]) {
+  @saved.change(it => it.note_call(number, hearings))
 }

@@ -57,7 +57,7 @@ pub action sing() {
   enter(:calling)
   await play_through(game.heard.samples)
   enter(:replying)
-  if hearing.is_solved(game.hearings) { logbook.record_solved(game.number) }
+  logbook.record_call(game.number, game.hearings)
   await play_through(voices.replies(game.hearings))
   enter(:finished)
 }
