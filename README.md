@@ -10,6 +10,22 @@ It's written in Stet, whose pages are experimental. It has been tried only in Ch
     stet test --scripts # needs Chromium, and without --scripts leaves out the real sound
     stet prove
 
+## Open questions for the owner
+
+1. **Should a note that's a fraction too faint get an answer?** Its loudness is rounded to the whole
+   number that the page shows. In puzzle 1, with B at 1.95 ms and 78%, Luna needs 80 and answers
+   79.7. Elsewhere a note can read about 1 too low. Rounding down would refuse the 79.7, but also
+   more notes that do reach the line, and would change about half of the open sea's puzzles.
+2. **How quiet is "almost nothing"?** A sleeper's limit runs from 4% of what the called whale needs,
+   in puzzle 3, to 58%, in puzzle 8. The open sea keeps to a third, and the voyage could be retuned
+   to match.
+3. **Should an extra loud note spoil an answer?** It does, as does a chord. Without that rule, two
+   pairs of buoys that just sing in turn would solve puzzle 9.
+4. **Should more be kept?** Buoys that Start over or a shown solution replaced are gone once Undo is
+   cleared, and Open sea passes over solved puzzles with no way back. One unreadable value makes the
+   page ignore the whole logbook. The alternatives are a saved Undo, a list of solved seas, and a
+   record for each puzzle.
+
 ## Playing
 
 - Drag a buoy about the sandbank, or move it with the arrow keys. Bright water is loud.
@@ -17,7 +33,9 @@ It's written in Stet, whose pages are experimental. It has been tried only in Ch
 - Press **Sing the call**. The puzzle is solved if the whale answers and nobody wakes. Changing a
   buoy on the way stops the call.
 - **Hint** can also show a solution, and **How to play** lists the keys. The browser remembers your
-  buoys and what you've solved.
+  buoys and what you've solved, and all of its tabs share them.
+- **Undo** takes back a run of changes to one setting, and singing ends a run. It's cleared by a
+  reload, by leaving the puzzle, or by another tab's change to the same puzzle.
 
 ## The rules
 
@@ -37,29 +55,37 @@ and whales cast no shadows.
 
 - Each note of each buoy arrives exactly once directly, and exactly once by the cliff if there is
   one, and nothing arrives that no buoy sang. Each is late by its buoy's delay plus its route's
-  length, and is as faint as that length makes it. Working out the length is only tested.
+  length, and is as faint as that length makes it, in the samples too. Working out the length is
+  only tested.
 - Every whale in a scene is given its own arrivals. Every sample at a whale is their sum, and none
   of them is cut off or runs into the next beat. The shape of a single arrival's wave is only
   tested.
 - No call is louder than 720, where one buoy at full volume is 100. That the speaker's full scale is
   720, so that no call is clipped, is only tested.
 - A whale answers exactly when the loud enough notes that are measured in those samples are its
-  tune, one after another. Each note of each beat is measured once, from that beat's samples. The
-  measure itself, which is rounded to a whole number, is only tested.
+  tune, one after another. Every sample is in a beat, and each note of each beat is measured once,
+  from that beat's samples. The measure itself, which is rounded to a whole number, is only tested.
 - A sleeper wakes exactly when some sample is over its limit.
 - A puzzle is solved exactly when every waiting whale answers and no sleeper wakes, however many
   there are. That the page asks this of all its whales, and acts on the answer, is only tested.
 - One answer is made for each whale that answers, only from such a whale's tune, and one grumble if
   anyone wakes. If nobody answers or wakes, there's no reply. How the replies sound, and that
   they're all played whichever whale you're listening as, is only tested.
-- Only singing the call can mark a puzzle as solved, and only after its step of playing a sound has
+- Only singing can record a call in the logbook, and only after its step of playing a sound has
   ended. That this step plays the whole call is only tested.
+- Recording a call marks its puzzle as solved if it's a solution, and otherwise changes nothing.
+  Recording buoys or the open puzzle changes no win, and no other puzzle's buoys. That the page
+  passes the right puzzle and whales, and writes the logbook in no other way, is only tested.
 - There are never more buoys or rests than a choir's limits allow, every buoy is on its sandbank,
   and a change to a buoy that keeps to those limits is made. That the page uses the open puzzle's
   limits, even for saved buoys, is only tested.
+- Hauling in removes just the newest buoy, and mooring leaves the others as they are. That mooring
+  adds one is only tested.
+- A key's step takes a buoy straight in its direction, and stops short only at the edge. Which key
+  goes which way is only tested.
 - Each of the ten puzzles has just one waiting whale.
 
-The proofs cover calls that return, and don't rule out a panic. The one about marking a puzzle
+The proofs cover calls that return, and don't rule out a panic. The one about singing
 assumes Stet's experimental model of a page.
 
 ### Checked at run time
@@ -79,10 +105,13 @@ assumes Stet's experimental model of a page.
   output, and compares it with a model sample by sample. It also listens to loops, changes, stops
   and the answer. It renders offline, so it doesn't try a sound card or a browser's autoplay rules.
 - The ten puzzles' answers aren't loud enough to be clipped.
-- The figures, plots, controls, Undo and saving, with two tabs at once too.
+- The figures, plots, controls, Undo and saving, with two tabs at once too, even in one puzzle. A
+  browser has no lock on its storage, so of two saves within a few milliseconds, one may be lost.
+- The chart leaves room to scroll by in a low window, and the focus never hides under it.
 - Each of the ten puzzles can be solved, and the first three of the open sea keep their whales.
-- The water's glow is an approximation by steady waves, and judges nothing. In the tests it's within
-  8 of the true loudness, or 25 by a cliff.
+- The water's glow is an approximation by steady waves, and judges nothing. For the ten solutions
+  it's within 8 of the true loudness at the spots that are tested, or 25 by a cliff. With other
+  buoys, the patch under a whale can be off by about 20 even with no cliff.
 
 ## The code
 
