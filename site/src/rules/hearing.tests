@@ -97,13 +97,19 @@ test "four buoys and a whale, all at one spot on the cliff's face, are as loud a
   expect scene.hearing(Whale { name: "Test", at, role: :asleep(0) }, singers).peak == loudest
 }
 
+// The area under a note's swell, from its middle to `age` ticks after its start.
+fn swell_until(age: Int) -> F64 {
+  from_middle = F64(age.clamp(0, 9600)) / 4800.0 - 1.0
+  4800.0 * (from_middle - from_middle.powi(3) / 3.0)
+}
+
 // How loud a note gets in a beat, by adding its arrivals as arrows, with no samples and no ear.
 fn plain_loudness(arrivals: [Arrival], beat: Int, note: Note) -> F64 {
   var most = 0.0
-  for middle in 300..12_000 by 600 {
+  for start in 0..12_000 by 600 {
     var across = 0.0, up = 0.0
     for arrival in arrivals.filter(it => it.beat == beat and it.note == note) {
-      swell = max(0.0, 1.0 - (F64(middle - arrival.lag) / 4800.0 - 1.0).powi(2))
+      swell = (swell_until(start + 600 - arrival.lag) - swell_until(start - arrival.lag)) / 600.0
       angle = tau * F64(arrival.lag) / period(note)
       across += F64(arrival.strength) / 10.0 * swell * angle.cos()
       up += F64(arrival.strength) / 10.0 * swell * angle.sin()
@@ -135,4 +141,16 @@ test "each note is heard as loud as its arrivals make it" (
     expected = plain_loudness(heard.arrivals, it.beat, it.note)
     expect F64(it.loudness).is_near(expected, 0.5 + F64(blur) / 10_000.0)
   }
+}
+
+test "arrivals that all but cancel, and end within a frame, are measured over the whole frame" {
+  singers = choir_of([
+    Buoy { at: Point(53, 123), delay: 92 },
+    Buoy { at: Point(121, 100), delay: 115, volume: 99 },
+    Buoy { at: Point(286, 92), volume: 1 },
+  ])
+  scene = Scene { call: [:high], cliff: :east, whales: [] }
+  heard = scene.hearing(Whale { name: "Test", at: Point(15, 358), role: :asleep(10) }, singers)
+  expect heard.notes[2].loudness == 14
+  expect plain_loudness(heard.arrivals, 0, :high).is_near(14.27, 0.01)
 }
