@@ -10,22 +10,6 @@ It's written in Stet, whose pages are experimental. It has been tried only in Ch
     stet test --scripts # needs Chromium, and without --scripts leaves out the real sound
     stet prove
 
-## Open questions for the owner
-
-1. **Should a note that's a fraction too faint get an answer?** Its loudness is rounded to the whole
-   number that the page shows. In puzzle 1, with B at 1.95 ms and 78%, Luna needs 80 and answers
-   79.7. Elsewhere a note can read about 1 too low. Rounding down would refuse the 79.7, but also
-   more notes that do reach the line, and would change about half of the open sea's puzzles.
-2. **How quiet is "almost nothing"?** A sleeper's limit runs from 4% of what the called whale needs,
-   in puzzle 3, to 58%, in puzzle 8. The open sea keeps to a third, and the voyage could be retuned
-   to match.
-3. **Should an extra loud note spoil an answer?** It does, as does a chord. Without that rule, two
-   pairs of buoys that just sing in turn would solve puzzle 9.
-4. **Should more be kept?** Buoys that Start over or a shown solution replaced are gone once Undo is
-   cleared, and Open sea passes over solved puzzles with no way back. One unreadable value makes the
-   page ignore the whole logbook. The alternatives are a saved Undo, a list of solved seas, and a
-   record for each puzzle.
-
 ## Playing
 
 - Drag a buoy about the sandbank, or move it with the arrow keys. Bright water is loud.
@@ -44,12 +28,24 @@ It's written in Stet, whose pages are experimental. It has been tried only in Ch
   whole-number samples, which is played at one fixed gain for every whale. The whales' replies come
   after it.
 - **A whale answers only when every note is loud enough and in the requested order.** This is read
-  strictly: an extra loud note, or two loud notes in one beat, gets no answer. Pauses and faint
-  notes don't matter.
-- A sleeper wakes if the sound is ever over its limit.
+  strictly: an extra loud note, or a chord of two loud notes in one beat, gets no answer. Pauses and
+  faint notes don't matter.
+- A note's loudness is the rounded whole number that the page shows, and that's what is judged. So
+  79.7 meets 80.
+- A sleeper wakes if the sound is ever over its limit. A whale answers even if a neighbor wakes, but
+  that doesn't solve the puzzle.
+- A buoy rests for whole beats.
 
-The sea is a simple one. It's flat, a cliff is a straight mirror, sound fades gently with distance,
-and whales cast no shadows.
+### Limits
+
+- The sea is a simple one. It's flat, a cliff is a straight mirror, sound fades gently with
+  distance, and whales cast no shadows.
+- The water's glow is an approximation by steady waves, and judges nothing. The patch under a whale
+  can be off by about 20, even with no cliff.
+- Undo isn't saved, so buoys that Start over or a shown solution replaced are gone once it's cleared.
+- An open-sea puzzle's number always gives the same puzzle. **Open sea** goes on to the next that
+  isn't solved, and there's no list of the solved ones.
+- A browser has no lock on its storage, so of two saves within a few milliseconds, one may be lost.
 
 ### Proved, and where each proof stops
 
@@ -105,13 +101,11 @@ assumes Stet's experimental model of a page.
   output, and compares it with a model sample by sample. It also listens to loops, changes, stops
   and the answer. It renders offline, so it doesn't try a sound card or a browser's autoplay rules.
 - The ten puzzles' answers aren't loud enough to be clipped.
-- The figures, plots, controls, Undo and saving, with two tabs at once too, even in one puzzle. A
-  browser has no lock on its storage, so of two saves within a few milliseconds, one may be lost.
+- The figures, plots, controls, Undo and saving, with two tabs at once too, even in one puzzle.
 - The chart leaves room to scroll by in a low window, and the focus never hides under it.
 - Each of the ten puzzles can be solved, and the first three of the open sea keep their whales.
-- The water's glow is an approximation by steady waves, and judges nothing. For the ten solutions
-  it's within 8 of the true loudness at the spots that are tested, or 25 by a cliff. With other
-  buoys, the patch under a whale can be off by about 20 even with no cliff.
+- For the ten solutions, the water's glow is within 8 of the true loudness at the spots that are
+  tested, or 25 by a cliff.
 
 ## The code
 
