@@ -1,5 +1,7 @@
 import test_tabs { css, open_tab, role, wait }
-import ./playing { open_puzzle, open_solution, readings }
+import ./playing { open_moored, open_puzzle, open_solution, readings, sing }
+import ./rules/choir { Buoy }
+import ./rules/sea { Point }
 
 with test_tabs
 
@@ -99,4 +101,20 @@ test "every stop of the Tab key can be seen, in both directions and in each layo
       if tab.is_focused(role(:button, last)) { break }
     }
   }
+}
+
+test "Bram wakes when he hears over half of what Cleo needs" {
+  tab = open_moored(8, [
+    Buoy { at: Point(630, 252), delay: 59 },
+    Buoy { at: Point(637, 290), delay: 53 },
+    Buoy { at: Point(668, 266), rests: 2 },
+    Buoy { at: Point(609, 285), delay: 54, rests: 2 },
+  ])
+  expect tab.texts(css(".figures")) == ["Faintest note 81, needs 60", "Hears 35, wakes over 20"]
+  expect sing(tab) == "Cleo answers! Bram wakes up." and tab.count(css(".solved")) == 0
+
+  tab.type("Delay of A", "61")
+  for buoy in ["A", "B", "C", "D"] { tab.type("Volume of {buoy}", "78") }
+  expect tab.texts(css(".figures")) == ["Faintest note 63, needs 60", "Hears 17, wakes over 20"]
+  expect sing(tab) == "Cleo answers! Nobody wakes." and tab.texts(css(".solved")) == ["8"]
 }

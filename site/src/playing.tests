@@ -1,5 +1,7 @@
 // What the page tests share.
-import test_tabs { BrowserTab, css, open_blank_tab }
+import json
+import test_tabs { BrowserTab, css, open_blank_tab, wait }
+import ./rules/choir { Buoy }
 import ./speaker { Speaker }
 
 // The water is painted on every frame, so fewer frames make for quicker tests.
@@ -18,6 +20,26 @@ pub fn open_solution(number: Int) -> BrowserTab {
   tab.click("Hint")
   tab.click("Show me a solution")
   tab
+}
+
+pub fn open_logbook(text: Str) -> BrowserTab {
+  tab = open_puzzle(1)
+  tab.set_frame_rate(2)
+  tab.store(:local, "logbook", text)
+  tab.reload()
+  tab
+}
+
+// Opens a puzzle with the buoys that an earlier visit left there.
+pub fn open_moored(number: Int, buoys: List<Buoy>) -> BrowserTab {
+  open_logbook(json.fill(`{"last_opened":?,"buoys":[[?,?]]}`, number, number, buoys))
+}
+
+// Sings the call, and returns what the page says came of it.
+pub fn sing(tab: BrowserTab) -> Text {
+  tab.click("Sing the call")
+  wait(5s)
+  tab.texts(css("#outcome"))[0]
 }
 
 pub fn point(tab: BrowserTab, x: F64, y: F64) { tab.point_at(css("#chart"), x, y) }
