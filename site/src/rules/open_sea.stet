@@ -28,6 +28,7 @@ const slack = 12
 // The same number always gives the same puzzle.
 pub fn numbered(number: Int) -> Puzzle {
   claim result.is_solved_by(result.solution) and not result.is_solved_by(result.start)
+  claim result.asks_for_a_hush()
 
   var rng = random.new(u64.wrap(number))
   loop {
@@ -45,6 +46,8 @@ fn is_worth_playing(drawn: Puzzle) -> Bool {
 }
 
 fn draw(edit rng: Rng, title: Str) -> Puzzle {
+  claim every i, whale in result.scene.whales { (whale.role is :waiting(_)) == (i == 0) }
+
   singers = draw_choir(edit rng)
   cliff: Cliff? = if rng.below(3) == 0 { :north } else { none }
   var scene = Scene { call: calls[rng.below(calls.size)], cliff, whales: [] }

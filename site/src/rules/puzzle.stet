@@ -1,4 +1,5 @@
 import ./choir { Buoy, Choir, Limits }
+import ./ear { height_per_loudness }
 import ./hearing { Scene }
 
 // The whale that's being called comes first in the scene, and its sleeping neighbors follow.
@@ -20,6 +21,33 @@ pub spec fn Puzzle.calls_one_whale(self) -> Bool {
     and request.tune.size > 0
     and request.loudness > 0
     and every i in 1..whales.size { whales[i].role is :asleep(_) }
+}
+
+// No sleeper's limit is over a third of what the called whale needs.
+pub spec fn Puzzle.asks_for_a_hush(self) -> Bool {
+  every called in @scene.whales {
+    every sleeper in @scene.whales {
+      if called.role is :waiting(request) and sleeper.role is :asleep(limit) {
+        3 * limit <= request.loudness
+      }
+    }
+  }
+}
+
+// No buoys solve such a puzzle while a sleeper hears more than that third, even for one tick.
+pub proof fn is_solved_only_in_a_hush(puzzle: Puzzle, singers: Choir) {
+  require puzzle.asks_for_a_hush()
+
+  spec hearings = puzzle.scene.hearings(singers)
+  claim every called in puzzle.scene.whales {
+    every heard in hearings {
+      if hearing.is_solved(hearings)
+          and called.role is :waiting(request)
+          and heard.whale.role is :asleep(_) {
+        every sample in heard.samples { 3 * sample.abs() <= request.loudness * height_per_loudness }
+      }
+    }
+  }
 }
 
 pub fn Puzzle.starting_choir(self) -> Choir {
