@@ -34,6 +34,8 @@ It's written in Stet, whose pages are experimental. It has been tried only in Ch
   79.7 meets 80.
 - A sleeper wakes if the sound is ever over its limit. A whale answers even if a neighbor wakes, but
   that doesn't solve the puzzle.
+- **No puzzle is solved while a sleeper hears more than a third of what the called whale needs,** in
+  the voyage or the open sea. A saved win stays a win, but saved buoys are judged by today's limits.
 - A buoy rests for whole beats.
 
 ### Limits
@@ -80,15 +82,17 @@ It's written in Stet, whose pages are experimental. It has been tried only in Ch
 - A key's step takes a buoy straight in its direction, and stops short only at the edge. Which key
   goes which way is only tested.
 - Each of the ten puzzles has just one waiting whale.
+- In the ten puzzles, no sleeper's limit is over a third of what the called whale needs. No buoys
+  solve a puzzle with such limits while any sample at a sleeper is over that third.
 
 The proofs cover calls that return, and don't rule out a panic. The one about singing
 assumes Stet's experimental model of a page.
 
 ### Checked at run time
 
-- Each time that an open-sea puzzle is made, it's checked that its solution works and that its first
-  buoy doesn't. It's proved that no puzzle gets past that check. That the search for one ends is
-  only tested, for the first 60.
+- Each time that an open-sea puzzle is made, it's checked that its solution works, that its first
+  buoy doesn't, and that no sleeper's limit is over a third of the called whale's need. It's proved
+  that no puzzle gets past that check. That the search for one ends is only tested, for the first 60.
 
 ### Only tested
 
@@ -103,7 +107,8 @@ assumes Stet's experimental model of a page.
 - The ten puzzles' answers aren't loud enough to be clipped.
 - The figures, plots, controls, Undo and saving, with two tabs at once too, even in one puzzle.
 - The chart leaves room to scroll by in a low window, and the focus never hides under it.
-- Each of the ten puzzles can be solved, and the first three of the open sea keep their whales.
+- Each of the ten puzzles can be solved, and the first three of the open sea keep their whales. The
+  hints of puzzles 1, 4, 5, 7 and 8 are each followed to a solution.
 - For the ten solutions, the water's glow is within 8 of the true loudness at the spots that are
   tested, or 25 by a cliff.
 

@@ -118,3 +118,36 @@ test "Bram wakes when he hears over half of what Cleo needs" {
   expect tab.texts(css(".figures")) == ["Faintest note 63, needs 60", "Hears 17, wakes over 20"]
   expect sing(tab) == "Cleo answers! Nobody wakes." and tab.texts(css(".solved")) == ["8"]
 }
+
+test "Tuck wakes at 24, and sleeps on at 18" {
+  tab = open_moored(4, [
+    Buoy { at: Point(588, 43), delay: 18 },
+    Buoy { at: Point(609, 72), volume: 99 },
+  ])
+  expect tab.texts(css(".figures"))[1] == "Hears 24, wakes over 21"
+  expect sing(tab) == "Juno answers! Tuck wakes up." and tab.count(css(".solved")) == 0
+
+  tab.type("Delay of A", "19")
+  expect tab.texts(css(".figures"))[1] == "Hears 18, wakes over 21"
+  expect sing(tab) == "Juno answers! Nobody wakes." and tab.texts(css(".solved")) == ["4"]
+}
+
+test "Fergus wakes at 22, and sleeps on at 21" {
+  tab = open_moored(5, [Buoy { at: Point(169, 143) }])
+  expect tab.texts(css(".figures"))[1] == "Hears 22, wakes over 21"
+  expect sing(tab) == "Isla answers! Fergus wakes up." and tab.count(css(".solved")) == 0
+
+  tab.type("Volume of A", "97")
+  expect tab.texts(css(".figures")) == ["Faintest note 68, needs 64", "Hears 21, wakes over 21"]
+  expect sing(tab) == "Isla answers! Nobody wakes." and tab.texts(css(".solved")) == ["5"]
+}
+
+test "Nod sleeps on at 30" {
+  tab = open_moored(7, [
+    Buoy { at: Point(213, 125), delay: 97 },
+    Buoy { at: Point(143, 53), delay: 22, volume: 68 },
+    Buoy { at: Point(119, 128), volume: 82 },
+  ])
+  expect tab.texts(css(".figures"))[1] == "Hears 30, wakes over 31"
+  expect sing(tab) == "Sol answers! Nobody wakes." and tab.texts(css(".solved")) == ["7"]
+}

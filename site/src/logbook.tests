@@ -1,6 +1,6 @@
 import random
 import test_tabs { css, role, wait }
-import ./playing { open_puzzle, open_solution, readings }
+import ./playing { open_logbook, open_puzzle, open_solution, readings, sing }
 
 with test_tabs
 
@@ -26,6 +26,17 @@ test "a puzzle is marked as solved only once the right call has been sung" {
 
   tab.reload()
   expect tab.texts(css(".solved")) == ["1"]
+}
+
+test "a saved win stays, though its buoys would now wake a sleeper" {
+  tab = open_logbook(
+    `{"last_opened":5,"solved":[5],"buoys":`
+      + `[[5,[{"at":{"x":169,"y":143},"delay":0,"volume":100,"rests":0}]]]}`
+  )
+  expect tab.texts(css(".solved")) == ["5"]
+  expect tab.attribute("Buoy A", "transform") == "translate(169 143)"
+  expect tab.texts(css(".verdict")) == ["will answer", "will wake"]
+  expect sing(tab) == "Isla answers! Fergus wakes up." and tab.texts(css(".solved")) == ["5"]
 }
 
 test "a logbook that makes no sense is ignored" {

@@ -85,12 +85,13 @@ const two_notes = Puzzle {
   brief: "Juno wants a low note, and then a middle one. Each makes a pattern of its own, and "
     + "both have to miss Tuck.",
   hint: "Arrivals that are a whole wave apart are in step for only one note. Make them reach "
-    + "Juno together, and then change the buoys' spacing for Tuck.",
+    + "Juno together, and then change the buoys' spacing for Tuck. If Juno has some to spare, "
+    + "turn both buoys down.",
   scene: Scene {
     call: [:low, :middle],
     whales: [
       waiting("Juno", Point(100, 90), [:low, :middle], 65),
-      asleep("Tuck", Point(400, 290), 28),
+      asleep("Tuck", Point(400, 290), 21),
     ],
   },
   limits: Limits { bank: Bank { center: Point(570, 110), radius: 75 }, buoys: 2 },
@@ -103,15 +104,15 @@ const the_cliff = Puzzle {
   brief: "You have only one buoy, but the cliff sings back. Find a mooring where the echo "
     + "helps at Isla, and cancels at Fergus.",
   hint: "A delay moves the note and its echo alike. What matters here is how far the buoy is "
-    + "from the cliff.",
+    + "from the cliff. If Fergus only just wakes, turn the buoy down a little.",
   scene: Scene {
     call: [:low],
     cliff: :north,
-    whales: [waiting("Isla", Point(610, 130), [:low], 64), asleep("Fergus", Point(400, 250), 27)],
+    whales: [waiting("Isla", Point(610, 130), [:low], 64), asleep("Fergus", Point(400, 250), 21)],
   },
   limits: Limits { bank: Bank { center: Point(130, 150), radius: 75 }, buoys: 1 },
   start: [Buoy { at: Point(130, 185) }],
-  solution: [Buoy { at: Point(169, 143) }],
+  solution: [Buoy { at: Point(169, 143), volume: 97 }],
 }
 
 const against_the_wall = Puzzle {
@@ -142,12 +143,13 @@ const rising_tune = Puzzle {
   brief: "Sol asks for all three notes, from low to high. A dark lane shifts with the pitch, "
     + "so Nod needs a wide one.",
   hint: "Put three buoys in a row, so that each arrives about half a wave after the last at "
-    + "Nod. Keep the middle one loudest.",
+    + "Nod. Keep the middle one loudest, and turn the outer two down. If Nod still wakes, and "
+    + "Sol has some to spare, turn all three down.",
   scene: Scene {
     call: [:low, :middle, :high],
     whales: [
       waiting("Sol", Point(620, 110), [:low, :middle, :high], 95),
-      asleep("Nod", Point(360, 290), 35),
+      asleep("Nod", Point(360, 290), 31),
     ],
   },
   limits: Limits { bank: Bank { center: Point(130, 120), radius: 85 }, buoys: 3 },
@@ -163,22 +165,22 @@ const say_it_twice = Puzzle {
   title: "Say it twice",
   brief: "A buoy sings the call only once, and Cleo wants it twice over. Here, buoys can rest "
     + "for whole beats before they start.",
-  hint: "Tune one pair until Cleo hears the call and Bram doesn't. Then do the same with a "
-    + "second pair that rests for two beats.",
+  hint: "Tune one pair until Cleo hears the call and Bram hears little, and turn both down until "
+    + "she only just hears it. Then do the same with a second pair that rests for two beats.",
   scene: Scene {
     call: [:high, :middle],
     whales: [
       waiting("Cleo", Point(100, 260), [:high, :middle, :high, :middle], 60),
-      asleep("Bram", Point(400, 70), 35),
+      asleep("Bram", Point(400, 70), 20),
     ],
   },
   limits: Limits { bank: Bank { center: Point(590, 250), radius: 80 }, buoys: 4, rests: 2 },
   start: [Buoy { at: Point(570, 215) }, Buoy { at: Point(600, 285) }],
   solution: [
-    Buoy { at: Point(630, 252), delay: 61 },
-    Buoy { at: Point(637, 290), delay: 53 },
-    Buoy { at: Point(668, 266), rests: 2 },
-    Buoy { at: Point(609, 285), delay: 54, rests: 2 },
+    Buoy { at: Point(630, 252), delay: 61, volume: 78 },
+    Buoy { at: Point(637, 290), delay: 53, volume: 78 },
+    Buoy { at: Point(668, 266), volume: 78, rests: 2 },
+    Buoy { at: Point(609, 285), delay: 54, volume: 78, rests: 2 },
   ],
 }
 

@@ -52,6 +52,6 @@ test "a sleeper's plots have its own limit, and each beat's own peak" {
 
   // Bram is 223 from A and 294 from B, which gives 64.2 and 57.6. A peak is rounded up.
   expect tab.texts(css(".caption span")) == ["high 65", "middle 65", "high 58", "middle 58"]
-  expect tab.attribute(css("#beat-1 .threshold"), "d") == "M0 35H12000M0 -35H12000"
-  expect tab.attribute(css(".sum .threshold:first-of-type"), "d") == "M162 35H522"
+  expect tab.attribute(css("#beat-1 .threshold"), "d") == "M0 20H12000M0 -20H12000"
+  expect tab.attribute(css(".sum .threshold:first-of-type"), "d") == "M162 20H522"
 }
