@@ -47,6 +47,36 @@ test "a logbook that makes no sense is ignored" {
   expect readings(tab) == ["0.00 ms", "100%", "0.80 ms", "100%"]
 }
 
+test "a delay that's over the most costs only its own puzzle's buoys, even after the next save" {
+  set_time_limit(120s)
+  tab = open_logbook(
+    `{"last_opened":1,"solved":[1,2,3],"buoys":[`
+      + `[1,[{"at":{"x":130,"y":180},"delay":0,"volume":9,"rests":0}]],`
+      + `[2,[{"at":{"x":140,"y":200},"delay":161,"volume":100,"rests":0}]]]}`
+  )
+  if each(false, true) {
+    tab.click("Puzzle 4")
+    tab.reload()
+    expect tab.texts(css("[aria-current]")) == ["4"]
+    tab.click("Puzzle 1")
+  }
+
+  expect tab.texts(css(".solved")) == ["1", "2", "3"]
+  expect readings(tab) == ["0.00 ms", "9%"]
+  tab.click("Puzzle 2")
+  expect readings(tab) == ["0.00 ms", "100%"]
+  expect tab.attribute("Buoy A", "transform") == "translate(140 200)"
+}
+
+test "an unreadable win is dropped alone, and puzzle 1 opens in place of an unreadable one" {
+  tab = open_logbook(`{"last_opened":"x","solved":[1,"two",3],"buoys":[]}`)
+  expect tab.texts(css("[aria-current]")) == ["1"] and tab.texts(css(".solved")) == ["1", "3"]
+
+  tab.store(:local, "logbook", "whale")
+  tab.reload()
+  expect tab.texts(css("[aria-current]")) == ["1"] and tab.count(css(".solved")) == 0
+}
+
 test "saved buoys come back only if the puzzle allows them" {
   set_time_limit(120s)
   (x, rests, count, is_allowed) =
