@@ -38,7 +38,9 @@ fn Logbook.note_call(edit self, number: Int, hearings: [Hearing]) {
   if hearing.is_solved(hearings) and not @solved.has(number) { @solved.push(number) }
 }
 
-live saved = storage.slot("logbook", Logbook {})
+fn read_logbook(text: Str) -> Logbook? { json.try_decode<Logbook>(text) }
+
+live saved = storage.slot("logbook", Logbook {}, from_text: read_logbook)
 
 // A tab that was asleep may not have been told what the others saved.
 pub fn read_again() { @saved.read_again() }

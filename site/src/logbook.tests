@@ -204,3 +204,95 @@ test "a call isn't judged by buoys that another tab changed while it was sung" {
   wait(1s)
   expect one.is_visible("That should do it. Sing the call!") and one.count(css(".solved")) == 0
 }
+
+// None of these can be read as any part of a logbook, though some look like a puzzle's number.
+table Rubbish   | text: Str {
+  null          | `null`
+  truth         | `true`
+  quoted        | `"3"`
+  fraction      | `2.5`
+  huge          | `1e999`
+  nested        | `[[4]]`
+  object        | `{"5":5}`
+  repeated_name | `{"x":1,"x":2}`
+}
+
+fn written<T: Json>(value: T, damage: Rubbish?) -> Text {
+  if damage is some(rubbish) { rubbish.text } else { json.encode(value) }
+}
+
+fn listed(items: [Text], damage: Rubbish? = none) -> Text {
+  if damage is some(rubbish) { rubbish.text } else { "[{items.join(",")}]" }
+}
+
+table Setting | most: Int {
+  x           | 720
+  y           | 360
+  delay       | 160
+  volume      | 100
+  rests       | 2
+}
+
+type BadValue = too_low | too_high | rubbish(Rubbish)
+
+// Where a puzzle's entry is damaged. A bad buoy goes among the good ones.
+type Damage =
+  | entry(Rubbish)
+  | number(Rubbish)
+  | list(Rubbish)
+  | buoy(place: u8, Rubbish)
+  | setting(place: u8, Setting, BadValue)
+
+fn bad_buoy(setting: Setting, bad: BadValue) -> Text {
+  value: Text = match bad {
+    :too_low => "-1"
+    :too_high => "{setting.most + 1}"
+    :rubbish(rubbish) => rubbish.text
+  }
+
+  good = `{"at":{"x":1,"y":1},"delay":1,"volume":1,"rests":1}`
+  good.replace("\"{setting.name}\":1", "\"{setting.name}\":{value}")
+}
+
+fn written_entry(number: Int, buoys: [Buoy], damage: Damage?) -> Text {
+  var items = buoys.map(buoy => json.encode(buoy))
+  match damage {
+    none => {}
+    some(:entry(rubbish)) => return rubbish.text
+    some(:number(rubbish)) => return listed([rubbish.text, listed(items)])
+    some(:list(rubbish)) => return listed(["{number}", rubbish.text])
+    some(:buoy(place, rubbish)) => items.insert(Int(place) % (items.size + 1), rubbish.text)
+    some(:setting(place, setting, bad)) =>
+      items.insert(Int(place) % (items.size + 1), bad_buoy(setting, bad))
+  }
+
+  listed(["{number}", listed(items)])
+}
+
+test "whatever is damaged, just the sound parts of a logbook are read, and saved again" (
+  last_opened: (Int, Rubbish?),
+  wins: List<(Int, Rubbish?)>,
+  all_wins: Rubbish?,
+  entries: Map<Int, (List<Buoy>, Damage?)>,
+  all_entries: Rubbish?,
+) {
+  var sound = Logbook {}
+  if last_opened.1 is none { sound.last_opened = last_opened.0 }
+  for (number, damage) in wins {
+    if damage is none and all_wins is none { sound.solved.push(number) }
+  }
+
+  for number, (buoys, damage) in entries {
+    if damage is none and all_entries is none { sound.buoys[number] = buoys }
+  }
+
+  text = `{"last_opened":`
+    + written(last_opened.0, last_opened.1)
+    + `,"solved":`
+    + listed(wins.map(win => written(win.0, win.1)), damage: all_wins)
+    + `,"buoys":`
+    + listed(entries.map((number, it) => written_entry(number, it.0, it.1)), damage: all_entries)
+    + `}`
+  expect (read_logbook(text) else Logbook {}) == sound
+  expect read_logbook(json.encode(sound)) == sound
+}
