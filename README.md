@@ -37,6 +37,9 @@ It's written in Stet, whose pages are experimental. It has been tried only in Ch
 - **No puzzle is solved while a sleeper hears more than a third of what the called whale needs,** in
   the voyage or the open sea. A saved win stays a win, but saved buoys are judged by today's limits.
 - A buoy rests for whole beats.
+- **Damage to one part of the logbook never costs another part, and never gives a win.** A puzzle
+  whose saved buoys can't all be read starts from its first buoys, and keeps its win. An unreadable
+  win is dropped alone. If the last opened puzzle can't be read, puzzle 1 opens.
 
 ### Limits
 
@@ -47,6 +50,9 @@ It's written in Stet, whose pages are experimental. It has been tried only in Ch
 - Undo isn't saved, so buoys that Start over or a shown solution replaced are gone once it's cleared.
 - An open-sea puzzle's number always gives the same puzzle. **Open sea** goes on to the next that
   isn't solved, and there's no list of the solved ones.
+- Text that isn't a logbook at all starts afresh. That's anything but a JSON object, so it includes
+  a logbook that's cut short. A value that's changed to another valid one can't be told from a real
+  save, and if a puzzle's buoys are saved twice, the first that can be read is used.
 - A browser has no lock on its storage, so of two saves within a few milliseconds, one may be lost.
 
 ### Proved, and where each proof stops
@@ -106,6 +112,8 @@ assumes Stet's experimental model of a page.
   and the answer. It renders offline, so it doesn't try a sound card or a browser's autoplay rules.
 - The ten puzzles' answers aren't loud enough to be clipped.
 - The figures, plots, controls, Undo and saving, with two tabs at once too, even in one puzzle.
+- Just the sound parts of a damaged logbook are read and saved again, on generated logbooks with
+  damage in any of their parts.
 - The chart leaves room to scroll by in a low window, and the focus never hides under it.
 - Each of the ten puzzles can be solved, and the first three of the open sea keep their whales. The
   hints of puzzles 1, 4, 5, 7 and 8 are each followed to a solution.

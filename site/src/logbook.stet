@@ -1,5 +1,5 @@
 // What the browser remembers between visits.
-import json { Json }
+import json { Json, RawJson }
 import storage
 import ./rules/choir { Buoy }
 import ./rules/hearing { Hearing }
@@ -38,7 +38,37 @@ fn Logbook.note_call(edit self, number: Int, hearings: [Hearing]) {
   if hearing.is_solved(hearings) and not @solved.has(number) { @solved.push(number) }
 }
 
-fn read_logbook(text: Str) -> Logbook? { json.try_decode<Logbook>(text) }
+fn read_logbook(text: Str) -> Logbook? {
+  if json.try_decode<Logbook>(text) is some(whole) { whole } else { salvage(text) }
+}
+
+// Each of these reads one part of a logbook and skips the rest, so damage elsewhere can't spoil it.
+data Opening is Json { last_opened: Int }
+data Wins is Json { solved: List<RawJson> }
+data Moorings is Json { buoys: List<RawJson> }
+
+// Returns none if no part can be read.
+fn salvage(text: Str) -> Logbook? {
+  opening = json.try_decode<Opening>(text)
+  wins = json.try_decode<Wins>(text)
+  moorings = json.try_decode<Moorings>(text)
+  if opening is none and wins is none and moorings is none { return none }
+
+  var book = Logbook {}
+  if opening is some(part) { book.last_opened = part.last_opened }
+  if wins is some(part) { book.solved = readable<Int>(part.solved) }
+  if moorings is some(part) {
+    for (number, buoys) in readable<(Int, List<Buoy>)>(part.buoys) {
+      if not book.buoys.has(number) { book.buoys[number] = buoys }
+    }
+  }
+
+  book
+}
+
+fn readable<T: Json + Owned>(entries: [RawJson]) -> List<T> {
+  entries.filter_map(entry => json.try_decode<T>(entry.text()))
+}
 
 live saved = storage.slot("logbook", Logbook {}, from_text: read_logbook)
 

@@ -1,6 +1,7 @@
 import random
 import test_tabs { css, role, wait }
 import ./playing { open_logbook, open_puzzle, open_solution, readings, sing }
+import ./rules/sea
 
 with test_tabs
 
@@ -295,4 +296,25 @@ test "whatever is damaged, just the sound parts of a logbook are read, and saved
     + `}`
   expect (read_logbook(text) else Logbook {}) == sound
   expect read_logbook(json.encode(sound)) == sound
+}
+
+test "a repeated puzzle or name, or deep nesting, costs no win" {
+  deep = "[".repeat(5000) + "]".repeat(5000)
+  rest = each(
+    `"buoys":[[2,[]],[2,[]]]`,
+    `"buoys":[],"buoys":[]`,
+    `"buoys":` + deep,
+    `"last_opened":` + deep,
+  )
+  expect read_logbook(`{"solved":[1,2],` + rest + `}`)?.solved == [1, 2]
+}
+
+test "of two sets of buoys for one puzzle, the first that can be read is used" {
+  book = read_logbook(`{"buoys":[[2,[0]],[2,[{"at":{"x":1,"y":2}}]],[2,[]]]}`)
+    else panic("it's a logbook")
+  expect book.buoys.get(2) == [Buoy { at: sea.Point(1, 2) }]
+}
+
+test "text that isn't a JSON object isn't a logbook" {
+  expect read_logbook(each("", "whale", "null", "[1,2]", `{"solved":[1,2`)) is none
 }
