@@ -1,5 +1,5 @@
 import test_tabs { css }
-import ./playing { open_puzzle, point }
+import ./playing { open_puzzle, point, readings }
 
 with test_tabs
 
@@ -27,6 +27,47 @@ test "a second finger on the water neither moves the buoy nor drops it" {
   expect tab.attribute("Buoy B", "transform") == "translate(130 208)"
   tab.finger_move(chart, 100.0, 200.0)
   expect tab.attribute("Buoy B", "transform") == "translate(100 200)"
+}
+
+test "a second finger on another buoy doesn't steal the drag" {
+  tab = open_puzzle(1)
+  chart = css("#chart")
+  tab.finger_down(chart, 130.0, 208.0)
+  tab.finger_move(chart, 120.0, 204.0)
+  tab.finger_down(chart, 130.0, 152.0, finger: 2)
+  tab.finger_move(chart, 100.0, 200.0)
+  tab.finger_move(chart, 150.0, 150.0, finger: 2)
+  expect tab.attribute("Buoy B", "transform") == "translate(100 200)"
+  expect tab.attribute("Buoy A", "transform") == "translate(130 152)"
+  tab.finger_up(finger: 2)
+  tab.finger_move(chart, 110.0, 220.0)
+  expect tab.attribute("Buoy B", "transform") == "translate(110 220)"
+  tab.finger_up()
+  tab.click("Undo")
+  expect tab.attribute("Buoy B", "transform") == "translate(130 208)"
+}
+
+test "a second finger on a slider doesn't move it, or split the drag" {
+  tab = open_puzzle(1)
+  chart = css("#chart")
+  tab.finger_down(chart, 130.0, 208.0)
+  tab.finger_move(chart, 120.0, 204.0)
+  row = css(".settings.buoy-0")
+  (slider, corner) = (tab.bounding_box("Delay of A"), tab.bounding_box(row))
+  (x, y) = (slider.x - corner.x, slider.y - corner.y + 12.0)
+  tab.finger_down(row, x + 60.0, y, finger: 2)
+  tab.finger_move(row, x + 100.0, y, finger: 2)
+  tab.finger_up(finger: 2)
+  tab.finger_move(chart, 110.0, 220.0)
+  tab.finger_up()
+  expect readings(tab)[0] == "0.00 ms"
+  tab.click("Undo")
+  expect tab.attribute("Buoy B", "transform") == "translate(130 208)"
+
+  // The same touch does move it once the buoy has been let go.
+  tab.finger_down(row, x + 60.0, y, finger: 2)
+  tab.finger_move(row, x + 100.0, y, finger: 2)
+  expect readings(tab)[0] != "0.00 ms"
 }
 
 test "the arrow keys move a buoy, and farther with Shift" {
