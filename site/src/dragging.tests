@@ -1,4 +1,5 @@
-import test_tabs { css }
+import random
+import test_tabs { BrowserTab, css }
 import ./playing { open_puzzle, point, readings }
 
 with test_tabs
@@ -47,16 +48,19 @@ test "a second finger on another buoy doesn't steal the drag" {
   expect tab.attribute("Buoy B", "transform") == "translate(130 208)"
 }
 
+// It aims by the page, so that the finger comes down whether or not the slider takes touches.
+fn touch_slider(tab: BrowserTab, label: Str, finger: Int) {
+  (slider, page) = (tab.bounding_box(label), tab.bounding_box(css(".page")))
+  tab.finger_down(css(".page"), slider.x - page.x + 60.0, slider.y - page.y + 12.0, finger: finger)
+}
+
 test "a second finger on a slider doesn't move it, or split the drag" {
   tab = open_puzzle(1)
   chart = css("#chart")
   tab.finger_down(chart, 130.0, 208.0)
   tab.finger_move(chart, 120.0, 204.0)
-  row = css(".settings.buoy-0")
-  (slider, corner) = (tab.bounding_box("Delay of A"), tab.bounding_box(row))
-  (x, y) = (slider.x - corner.x, slider.y - corner.y + 12.0)
-  tab.finger_down(row, x + 60.0, y, finger: 2)
-  tab.finger_move(row, x + 100.0, y, finger: 2)
+  touch_slider(tab, "Delay of A", 2)
+  tab.finger_move("Delay of A", 100.0, 12.0, finger: 2)
   tab.finger_up(finger: 2)
   tab.finger_move(chart, 110.0, 220.0)
   tab.finger_up()
@@ -65,9 +69,69 @@ test "a second finger on a slider doesn't move it, or split the drag" {
   expect tab.attribute("Buoy B", "transform") == "translate(130 208)"
 
   // The same touch does move it once the buoy has been let go.
-  tab.finger_down(row, x + 60.0, y, finger: 2)
-  tab.finger_move(row, x + 100.0, y, finger: 2)
+  touch_slider(tab, "Delay of A", 2)
+  tab.finger_move("Delay of A", 100.0, 12.0, finger: 2)
   expect readings(tab)[0] != "0.00 ms"
+}
+
+fn places(tab: BrowserTab) -> List<Text?> {
+  [tab.attribute("Buoy A", "transform"), tab.attribute("Buoy B", "transform")]
+}
+
+fn drawn_at(spots: [(Int, Int)]) -> List<Text?> {
+  spots.map(((x, y)) => some("translate({x} {y})"))
+}
+
+test "whatever three fingers do, a buoy follows just the first, and its drag is one step of Undo" {
+  set_time_limit(120s)
+  var rng = random.new(each(1, 2, 3))
+  tab = open_puzzle(1)
+  tab.set_frame_rate(2)
+  chart = css("#chart")
+  var spots: List<(Int, Int)> = [(130, 152), (130, 208)]
+  var before_drags = List<List<(Int, Int)>>()
+  var down = Set<Int>()
+  var holder: Int? = none, held = 0, has_moved = false
+  for _ in 0..40 {
+    finger = 1 + rng.below(3)
+    if down.has(finger) and rng.below(3) == 0 {
+      tab.finger_up(finger: finger)
+      _ = down.swap_remove(finger)
+      if holder == finger { holder = none }
+    } else if down.has(finger) {
+      // Each buoy keeps to its own half of the sandbank, so that neither covers the other.
+      to = (100 + rng.below(60), 130 + 70 * held + rng.below(30))
+      tab.finger_move(chart, F64(to.0), F64(to.1), finger: finger)
+      if holder == finger {
+        if not has_moved { before_drags.push(spots) }
+        (spots[held], has_moved) = (to, true)
+      }
+    } else {
+      // It lands on A, on B, on the water or, during a drag, on a slider.
+      landing = rng.below(if holder is none { 3 } else { 4 })
+      match landing {
+        0 | 1 =>
+          tab.finger_down(chart, F64(spots[landing].0), F64(spots[landing].1), finger: finger)
+        2 => tab.finger_down(chart, 300.0, 100.0, finger: finger)
+        else => touch_slider(tab, "Volume of B", finger)
+      }
+
+      down.add(finger)
+      if holder is none and landing < 2 { (holder, held, has_moved) = (finger, landing, false) }
+    }
+
+    expect places(tab) == drawn_at(spots)
+    expect readings(tab) == ["0.00 ms", "100%", "0.80 ms", "100%"]
+  }
+
+  for finger in down { tab.finger_up(finger: finger) }
+  expect not before_drags.is_empty()
+  for earlier in reverse before_drags {
+    tab.click("Undo")
+    expect places(tab) == drawn_at(earlier)
+  }
+
+  expect tab.is_disabled("Undo")
 }
 
 test "the arrow keys move a buoy, and farther with Shift" {
