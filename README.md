@@ -37,6 +37,8 @@ It's written in Stet, whose pages are experimental. It has been tried only in Ch
 - **No puzzle is solved while a sleeper hears more than a third of what the called whale needs,** in
   the voyage or the open sea. A saved win stays a win, but saved buoys are judged by today's limits.
 - A buoy rests for whole beats.
+- **A held buoy follows only the finger that holds it, until that finger lifts.** Another finger that
+  comes down meanwhile moves no buoy or slider, and the drag is one step of Undo. The keys still work.
 - **Damage to one part of the logbook never costs another part, and never gives a win.** A puzzle
   whose saved buoys can't all be read starts from its first buoys, and keeps its win. An unreadable
   win is dropped alone. If the last opened puzzle can't be read, puzzle 1 opens.
@@ -114,6 +116,7 @@ assumes Stet's experimental model of a page.
 - The figures, plots, controls, Undo and saving, with two tabs at once too, even in one puzzle.
 - Just the sound parts of a damaged logbook are read and saved again, on generated logbooks with
   damage in any of their parts.
+- A held buoy follows just its own finger, with three fingers moving at random.
 - The chart leaves room to scroll by in a low window, and the focus never hides under it.
 - Each of the ten puzzles can be solved, and the first three of the open sea keep their whales. The
   hints of puzzles 1, 4, 5, 7 and 8 are each followed to a solution.

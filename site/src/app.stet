@@ -1,5 +1,6 @@
 import widgets/tooltips
 import ./commands
+import ./dragging
 import ./logbook
 import ./playback
 import ./speaker { BrowserSpeaker, Speaker }
@@ -18,7 +19,12 @@ claim never uses logbook.record_call except [playback.sing]
 claim before logbook.record_call(_, _) { playback.play_through returned _ }
 
 view Page() {
-  <div class="page dark" on.keydown={commands.press(event)}>
+  <div
+    class="page dark"
+    on.keydown={commands.press(event)}
+    on.pointerup={dragging.release(event)}
+    on.pointercancel={dragging.release(event)}
+  >
     <Masthead/>
     <main class="game">
       <Brief/>

@@ -6,9 +6,13 @@ import ./rules/sea { Point }
 data Hold { puzzle: Int, buoy: Int, from: Point, pointer: Int, client_x: F64, client_y: F64 }
 
 var hold: Hold? = none
+pub live is_holding = @hold is not none
 
 pub fn grab(buoy: Int, from: Point, event: PointerEvent) {
   if event.button != 0 { return }
+
+  // The first finger keeps its buoy. If the same pointer presses again, its release was missed.
+  if @hold is some(held) and held.pointer != event.id { return }
   game.end_gesture()
   @hold = Hold {
     puzzle: game.number,
@@ -30,11 +34,12 @@ pub fn follow(event: PointerEvent) {
   game.move_buoy(held.buoy, Point.nearest(x, y))
 }
 
+// The whole page calls this, so if a context menu takes a release, the next click ends the hold.
 pub fn release(event: PointerEvent) {
   if @hold?.pointer == event.id { @hold = none }
 }
 
-// The chart may never hear the release of a buoy that has gone.
+// The page may never hear the release of a buoy that has gone.
 task drop_a_lost_buoy {
   run while @hold is some(held)
     and (held.puzzle != game.number or held.buoy >= game.singers.buoys.size)

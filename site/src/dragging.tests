@@ -164,6 +164,26 @@ test "a new buoy doesn't stick to the mouse because one was undone in mid-drag" 
   expect tab.attribute("Buoy B", "transform") == "translate(185 200)"
 }
 
+test "the next finger can drag, however the last one's drag ended" {
+  set_time_limit(120s)
+  (away, back) = each(("Haul in B", "Moor B"), ("Puzzle 1", "Puzzle 2"), ("Hint", "I'll try that"))
+  tab = open_puzzle(2)
+  chart = css("#chart")
+  for is_canceled in [false, true] {
+    tab.click("Start over")
+    tab.click("Moor B")
+    tab.finger_down(chart, 185.0, 200.0)
+    tab.finger_move(css("h1"), 5.0, 5.0)
+    tab.press_in(away, "enter")
+    if is_canceled { tab.cancel_touch() } else { tab.finger_up() }
+    tab.press_in(back, "enter")
+    tab.finger_down(chart, 140.0, 200.0, finger: 2)
+    tab.finger_move(chart, 100.0, 230.0, finger: 2)
+    tab.finger_up(finger: 2)
+    expect tab.attribute("Buoy A", "transform") == "translate(100 230)"
+  }
+}
+
 test "no buoy moves once the button is up, whatever interrupted its drag" {
   set_time_limit(120s)
   (away, back) = each(

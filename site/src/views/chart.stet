@@ -18,8 +18,6 @@ pub view Chart() {
       role="group"
       aria-label="The sea"
       on.pointermove={dragging.follow(event)}
-      on.pointerup={dragging.release(event)}
-      on.pointercancel={dragging.release(event)}
     >
       <Sandbank bank={game.puzzle.limits.bank}/>
       if playback.stage == :spreading { <Wavefronts/> }

@@ -29,6 +29,10 @@ section { display: grid; gap: 6px; outline: none }
 .slider input:focus-visible { border-radius: 6px; outline: 2px solid var(--buoy); outline-offset: -1px }
 .slider button { height: 24px; min-height: 0; padding: 0; font-size: 1rem; text-align: center; touch-action: manipulation }
 .slider button:hover { color: var(--ink) }
+
+/* While a buoy is held, another finger mustn't change a setting, or split the drag's step of Undo. */
+.slider.locked { pointer-events: none }
+
 .reading { color: var(--ink); font-variant-numeric: tabular-nums; text-align: end; white-space: nowrap }
 .tools { display: flex; align-items: center; gap: 4px }
 .tools .end { margin-inline-start: auto }

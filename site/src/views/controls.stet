@@ -1,5 +1,6 @@
 // The sliders for each buoy, and the buttons that moor and haul them in.
 import icons { Icon }
+import ../dragging
 import ../game
 import ../rules/choir { Buoy, letter }
 import ../rules/song
@@ -92,7 +93,7 @@ view BuoySettings(index: Int, buoy: Buoy) {
 view Slider(name: Str, index: Int, amount: Int, most: Int, reading: Str, on.set: Int) {
   live label = "{name} of {letter(index)}"
 
-  <div class="slider">
+  <div class="slider" class.locked={dragging.is_holding}>
     <span aria-hidden="true">{name}</span>
     <button
       class="plain"
