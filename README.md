@@ -37,8 +37,9 @@ It's written in Stet, whose pages are experimental. It has been tried only in Ch
 - **No puzzle is solved while a sleeper hears more than a third of what the called whale needs,** in
   the voyage or the open sea. A saved win stays a win, but saved buoys are judged by today's limits.
 - A buoy rests for whole beats.
-- **A held buoy follows only the finger that holds it, until that finger lifts.** Another finger that
-  comes down meanwhile moves no buoy or slider, and the drag is one step of Undo. The keys still work.
+- **A held buoy follows only the finger that holds it, until that finger lifts.** Another finger
+  that comes down meanwhile moves no buoy or slider, and the drag is one step of Undo. The keys
+  still work during a drag.
 - **Damage to one part of the logbook never costs another part, and never gives a win.** A puzzle
   whose saved buoys can't all be read starts from its first buoys, and keeps its win. An unreadable
   win is dropped alone. If the last opened puzzle can't be read, puzzle 1 opens.
@@ -49,7 +50,8 @@ It's written in Stet, whose pages are experimental. It has been tried only in Ch
   distance, and whales cast no shadows.
 - The water's glow is an approximation by steady waves, and judges nothing. The patch under a whale
   can be off by about 20, even with no cliff.
-- Undo isn't saved, so buoys that Start over or a shown solution replaced are gone once it's cleared.
+- Undo isn't saved, so buoys that Start over or a shown solution replaced are gone once it's
+  cleared.
 - An open-sea puzzle's number always gives the same puzzle. **Open sea** goes on to the next that
   isn't solved, and there's no list of the solved ones.
 - Text that isn't a logbook at all starts afresh. That's anything but a JSON object, so it includes
@@ -91,7 +93,8 @@ It's written in Stet, whose pages are experimental. It has been tried only in Ch
   goes which way is only tested.
 - Each of the ten puzzles has just one waiting whale.
 - In the ten puzzles, no sleeper's limit is over a third of what the called whale needs. No buoys
-  solve a puzzle with such limits while any sample at a sleeper is over that third.
+  solve a puzzle with such limits while any sample at a sleeper is over that third. That the page
+  judges by the open puzzle's whales is only tested.
 
 The proofs cover calls that return, and don't rule out a panic. The one about singing
 assumes Stet's experimental model of a page.
@@ -100,7 +103,8 @@ assumes Stet's experimental model of a page.
 
 - Each time that an open-sea puzzle is made, it's checked that its solution works, that its first
   buoy doesn't, and that no sleeper's limit is over a third of the called whale's need. It's proved
-  that no puzzle gets past that check. That the search for one ends is only tested, for the first 60.
+  that no puzzle gets past that check. That the search for one ends is only tested, for the
+  first 60.
 
 ### Only tested
 
@@ -114,8 +118,8 @@ assumes Stet's experimental model of a page.
   and the answer. It renders offline, so it doesn't try a sound card or a browser's autoplay rules.
 - The ten puzzles' answers aren't loud enough to be clipped.
 - The figures, plots, controls, Undo and saving, with two tabs at once too, even in one puzzle.
-- Just the sound parts of a damaged logbook are read and saved again, on generated logbooks with
-  damage in any of their parts.
+- Just the undamaged parts of a logbook are read and saved again, on generated logbooks with damage
+  in any of their parts.
 - A held buoy follows just its own finger, with three fingers moving at random.
 - The chart leaves room to scroll by in a low window, and the focus never hides under it.
 - Each of the ten puzzles can be solved, and the first three of the open sea keep their whales. The
