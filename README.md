@@ -16,8 +16,11 @@ It's written in Stet, whose pages are experimental. It has been tried only in Ch
 - Pick any whale to see its arrivals lined up, and press **Listen** to hear them as you tune.
 - Press **Sing the call**. The puzzle is solved if the whale answers and nobody wakes. Changing a
   buoy on the way stops the call.
-- **Hint** can also show a solution, and **How to play** lists the keys. The browser remembers your
-  buoys and what you've solved, and all of its tabs share them.
+- The water shows one beat. Under **All beats**, each spot glows as in its loudest beat.
+- **Hint** has a written hint, a tip that starts from your own buoys (**Help me from here**), and a
+  solution. Solve a puzzle without the last two to earn its star.
+- **How to play** lists the keys. The browser remembers your buoys, wins and stars, and all of its
+  tabs share them.
 - **Undo** takes back a run of changes to one setting, and singing ends a run. It's cleared by a
   reload, by leaving the puzzle, or by another tab's change to the same puzzle.
 
@@ -43,6 +46,33 @@ It's written in Stet, whose pages are experimental. It has been tried only in Ch
 - **Damage to one part of the logbook never costs another part, and never gives a win.** A puzzle
   whose saved buoys can't all be read starts from its first buoys, and keeps its win. An unreadable
   win is dropped alone. If the last opened puzzle can't be read, puzzle 1 opens.
+- Where two notes share a beat, the called whale's plot of the whole call shows each one's own
+  loudness. A sleeper's shows their sum, since that's what wakes it.
+
+### Tips
+
+- **Taking every tip solves any puzzle, from any buoys, within six tips.**
+- **A tip's figures and verdict are exactly what the page shows once it's taken.**
+- A tip says what's wrong, by whale and note, and proposes a change to one buoy, within the puzzle's
+  limits. The same buoys always get the same tip. If they solve the puzzle, it only says to sing.
+- If moving one slider would solve the puzzle, that's the tip. The fewest steps win. Ties go to the
+  earlier buoy, then to delay, volume and rest in that order, and then to the lower value.
+- Otherwise it looks for one buoy, moved or newly moored and retuned, that solves it. Failing that,
+  it's a step toward a solution, and says so.
+- **Do it** is one step of Undo, and shows the next tip if one is needed. A tip never sings. Any other
+  change to the buoys, in any tab, withdraws it, and so does leaving the puzzle.
+
+### Stars
+
+- **Buoys that a tip or a shown solution gave never earn a star,** through Undo, Redo, reloads, tabs
+  or damage.
+- A puzzle is *helped* once a tip proposes a change or a solution is shown, even if that's declined
+  or undone. It stays so, in every tab, until Start over. If Undo or Redo brings back buoys from
+  before that Start over, it's helped again.
+- Singing a solution while the puzzle isn't helped earns its star. A helped win is still a win, and
+  can be played again for the star. **A star is never taken back.**
+- Wins from before there were stars have none. Buoys that were saved then, or whose record of help
+  is damaged, count as helped. An unreadable star is dropped alone, and its win stays.
 
 ### Limits
 
@@ -57,6 +87,7 @@ It's written in Stet, whose pages are experimental. It has been tried only in Ch
 - Text that isn't a logbook at all starts afresh. That's anything but a JSON object, so it includes
   a logbook that's cut short. A value that's changed to another valid one can't be told from a real
   save, and if a puzzle's buoys are saved twice, the first that can be read is used.
+- Copying a solution or a tip by hand, after Start over, can't be caught.
 - A browser has no lock on its storage, so of two saves within a few milliseconds, one may be lost.
 
 ### Proved, and where each proof stops
