@@ -28,6 +28,9 @@ pub live heard = @hearings[@listener]
 pub var beat = 0
 pub live beats = @puzzle.scene.beats(@singers)
 
+// The water can show every beat at once, while the close-up stays on its own.
+pub var shows_all_beats = false
+
 var history = undo.History<Choir>.new()
 
 // A run of changes to one setting of one buoy, such as a drag, is undone as one step.
@@ -41,7 +44,7 @@ pub fn open(wanted: Int) {
   if wanted == @number { return }
   @number = wanted
   @singers = remembered_choir()
-  (@listener, @beat) = (0, 0)
+  (@listener, @beat, @shows_all_beats) = (0, 0, false)
   @history.clear()
   end_gesture()
   logbook.record_opening(wanted)
@@ -78,7 +81,9 @@ fn remember_buoys() { logbook.record_buoys(@number, @singers.buoys) }
 
 pub fn listen_as(whale: Int) { @listener = whale }
 
-pub fn look_at(chosen: Int) { @beat = chosen }
+pub fn look_at(chosen: Int) { (@beat, @shows_all_beats) = (chosen, false) }
+
+pub fn toggle_all_beats() { @shows_all_beats = not @shows_all_beats }
 
 pub fn move_buoy(index: Int, to: Point) {
   at = @singers.limits.bank.nearest(to)

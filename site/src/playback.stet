@@ -34,6 +34,8 @@ pub live lit_beat = match @stage {
   :quiet | :listening | :replying | :finished => game.beat
 }
 
+pub live lights_all_beats = game.shows_all_beats and not @is_singing
+
 pub live spread = if @stage == :spreading { @ticks / slow_motion } else { beat_ticks }
 
 // Repeats the call, so that the player can tune the buoys by ear.

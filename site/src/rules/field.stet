@@ -17,18 +17,17 @@ pub fn Layer.loudness(self, cell: Int) -> F64 {
   (@cosines[cell] * @cosines[cell] + @sines[cell] * @sines[cell]).sqrt()
 }
 
+fn Layer.silent(note: Note) -> Layer {
+  Layer { note, cosines: List.filled(columns * rows, 0.0), sines: List.filled(columns * rows, 0.0) }
+}
+
 // A layer for each note that's sung in the beat. Waves that take over `age` ticks aren't there yet.
 pub fn layers(scene: Scene, buoys: [Buoy], beat: Int, age: Int = song.beat_ticks) -> List<Layer> {
   var found = List<Layer>()
   for note in Note.all {
     singers = buoys.filter(buoy => scene.call.get(beat - buoy.rests) == note)
     if singers.is_empty() { continue }
-    var layer = Layer {
-      note,
-      cosines: List.filled(columns * rows, 0.0),
-      sines: List.filled(columns * rows, 0.0),
-    }
-
+    var layer = Layer.silent(note)
     for buoy in singers {
       for route in sea.routes(scene.cliff) { layer.add(buoy, route, age) }
     }
@@ -36,6 +35,28 @@ pub fn layers(scene: Scene, buoys: [Buoy], beat: Int, age: Int = song.beat_ticks
     found.push(layer)
   }
 
+  found
+}
+
+// Layers in which each cell is as it is in its loudest beat. Notes that share a beat add up, as
+// they do for a sleeper.
+pub fn loudest_layers(scene: Scene, buoys: [Buoy], beats: Size) -> List<Layer> {
+  by_beat = List.filled_by(beats, beat => layers(scene, buoys, beat))
+  var found = Note.all.map(note => Layer.silent(note))
+  for cell in 0..columns * rows {
+    var loudest = 0, most = 0.0
+    for beat, lit in by_beat {
+      loudness = lit.sum(layer => layer.loudness(cell))
+      if loudness > most { (loudest, most) = (beat, loudness) }
+    }
+
+    for layer in by_beat[loudest] {
+      found[Int(layer.note)].cosines[cell] = layer.cosines[cell]
+      found[Int(layer.note)].sines[cell] = layer.sines[cell]
+    }
+  }
+
+  found.retain(layer => scene.call.has(layer.note))
   found
 }
 

@@ -30,3 +30,25 @@ test "a wave has gone as far as its age allows, less its delay" {
   [layer] = layers(Scene { call: [:low], whales: [] }, [buoy], 0, age: 330) else panic("one note")
   expect layer.loudness(100).is_near(57.1, 0.1) and layer.loudness(101) == 0.0
 }
+
+test "with all beats shown, each cell has the waves of a beat that no other is louder than" {
+  puzzle = voyage.puzzles[each(3, 6, 7, 8, 9)]
+  var singers = puzzle.solving_choir()
+
+  // Where buoys can rest, this puts two notes in one beat.
+  singers.set(1, Buoy { ..singers.buoys[1], rests: 1 })
+  beats = puzzle.scene.beats(singers)
+  shown = loudest_layers(puzzle.scene, singers.buoys, beats)
+  by_beat = List.filled_by(beats, beat => layers(puzzle.scene, singers.buoys, beat))
+  for cell in 0..columns * rows by 37 {
+    loudest_first = by_beat
+      .map(lit => waves_in(lit, cell))
+      .sorted_by(waves => -(waves.sum(it => it.1.hypot(it.2)) * 1e9).to_int_clamped())
+    expect waves_in(shown, cell) == loudest_first[0]
+  }
+}
+
+fn waves_in(lit: [Layer], cell: Int) -> List<(Note, F64, F64)> {
+  waves = lit.map(layer => (layer.note, layer.cosines[cell], layer.sines[cell]))
+  waves.filter(it => it.1 != 0.0 or it.2 != 0.0)
+}

@@ -28,7 +28,7 @@ view Beat(heard: Hearing, beat: Int) {
   <button
     class="plain beat note-{notes.max_by(it => it.loudness)?.note.name else "none"}"
     id="beat-{beat + 1}"
-    aria-pressed={beat == game.beat}
+    aria-pressed={beat == game.beat and not game.shows_all_beats}
     on.click={game.look_at(beat)}
   >
     <span class="sr-only">"Beat {beat + 1}: "</span>

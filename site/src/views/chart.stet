@@ -64,7 +64,8 @@ view Wavefronts() {
 }
 
 fn is_sounding(buoy: Buoy) -> Bool {
-  buoy.volume > 0 and 0 <= playback.lit_beat - buoy.rests < game.puzzle.scene.call.size
+  has_a_note = 0 <= playback.lit_beat - buoy.rests < game.puzzle.scene.call.size
+  buoy.volume > 0 and (has_a_note or playback.lights_all_beats)
 }
 
 view Answer(at: Point) {

@@ -1,5 +1,5 @@
-import test_tabs { css, wait }
-import ../playing { open_puzzle }
+import test_tabs { BrowserTab, css, wait }
+import ../playing { open_moored, open_puzzle }
 
 with test_tabs
 
@@ -62,4 +62,44 @@ test "the buoys that are seen to start the call are those that are heard first" 
       expect (tab.count(css(".front.buoy-{i}")) == 1) == is_first
     }
   }
+}
+
+// The water's green at Tuck's eye, which is 15 where it's silent.
+fn glow_at_tuck(tab: BrowserTab) -> Int {
+  scale = tab.bounding_box(css("#water")).width / 720.0
+  Int(tab.color_at(css("#water"), 400.0 * scale, 290.0 * scale).g)
+}
+
+test "Tuck wakes in the dark of beat 1, and All beats shows why, except while the call is sung" {
+  set_time_limit(120s)
+  tab = open_moored(4, [Buoy { at: Point(540, 70) }, Buoy { at: Point(610, 150), delay: 99 }])
+  tab.set_frame_rate(10)
+  wait(600ms)
+  expect tab.texts(css(".figures"))[1] == "Hears 99, wakes over 21" and glow_at_tuck(tab) < 25
+  tab.click("All beats")
+  wait(200ms)
+  expect glow_at_tuck(tab) > 80 and tab.count(css(".beat[aria-pressed=true]")) == 0
+
+  tab.click("Sing the call")
+  wait(1800ms)
+  expect glow_at_tuck(tab) < 25
+  wait(600ms)
+  expect glow_at_tuck(tab) > 80
+  wait(600ms)
+  expect glow_at_tuck(tab) > 80 and tab.attribute("All beats", "aria-pressed") == "true"
+
+  tab.click(css("#beat-1"))
+  wait(200ms)
+  expect glow_at_tuck(tab) < 25 and tab.attribute("All beats", "aria-pressed") == "false"
+}
+
+test "All beats shows every buoy that sings, and stays behind with its puzzle" {
+  tab = open_puzzle(9)
+  tab.type("Rest of B", "2")
+  expect tab.texts(css(".buoy.silent")) == ["B"]
+  tab.click("All beats")
+  expect tab.count(css(".buoy.silent")) == 0
+  tab.click("Puzzle 1")
+  expect not tab.is_visible("All beats")
+  expect tab.attribute(css("#beat-1"), "aria-pressed") == "true"
 }

@@ -27,8 +27,12 @@ section { overflow: hidden }
 
 .plots { --plot-height: 146px; display: grid; grid-template-columns: minmax(0, 3fr) minmax(0, 7fr); gap: 12px 20px; margin: 0; padding: 8px 10px 10px }
 .plots > div { margin: 0 }
-h3 { margin: 0 0 6px; font-size: 0.8rem; font-weight: 600 }
+header { display: flex; align-items: center; justify-content: space-between; gap: 6px; min-height: 24px; margin: -3px 0 3px }
+h3 { margin: 0; font-size: 0.8rem; font-weight: 600 }
 h3 small { margin-inline-start: 8px; color: var(--dim); font-size: inherit; font-weight: 400 }
+.all-beats { flex: none; height: 24px; min-height: 0; padding: 0 8px; border: 1px solid var(--line); border-radius: 12px; font-size: 0.78rem }
+.all-beats:hover { border-color: var(--dim) }
+.all-beats[aria-pressed="true"] { background: var(--ink); color: var(--night) }
 
 @media (min-width: 601px) { .plots:has(:global(#beat-4)) { grid-template-columns: minmax(17rem, 3fr) minmax(0, 7fr) } }
 @media (max-width: 600px) { .plots { grid-template-columns: minmax(0, 1fr) } }

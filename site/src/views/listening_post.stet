@@ -24,15 +24,30 @@ pub view ListeningPost() {
     </tabs.Tabs>
     <tabs.Panel id="whales" class="plots">
       <div>
-        <h3>
-          "The whole call" if game.beats > 1 { <small>"Pick a beat."</small> }
-        </h3>
+        <header>
+          <h3>
+            "The whole call" if game.beats > 1 { <small>"Pick a beat."</small> }
+          </h3>
+          if game.beats > 1 {
+            <button
+              class="plain all-beats"
+              aria-pressed={game.shows_all_beats}
+              on.click={game.toggle_all_beats()}
+            >
+              "All beats"
+            </button>
+          }
+        </header>
         <Beats heard={game.heard}/>
       </div>
       <div>
-        <h3>
-          "The arrivals, close up" <small>"A crest and a trough cancel."</small>
-        </h3>
+        <header>
+          <h3>
+            "The arrivals, close up"
+            if game.shows_all_beats { ", in beat {game.beat + 1}" }
+            <small>"A crest and a trough cancel."</small>
+          </h3>
+        </header>
         <Lanes heard={game.heard}/>
       </div>
     </tabs.Panel>

@@ -20,8 +20,11 @@ table glow(note: Note) -> Color {
   :high   => Color { red: 215.0, green: 75.0, blue: 160.0 }
 }
 
-live layers =
+live layers = if playback.lights_all_beats {
+  field.loudest_layers(game.puzzle.scene, game.singers.buoys, game.beats)
+} else {
   field.layers(game.puzzle.scene, game.singers.buoys, playback.lit_beat, age: playback.spread)
+}
 
 pub view Water() {
   <canvas
