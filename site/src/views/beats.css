@@ -16,7 +16,7 @@
 .beat:hover { border-color: var(--line) }
 .beat[aria-pressed="true"] { border-color: var(--note, var(--dim)) }
 svg { width: 100%; height: 100% }
-polygon { fill: var(--note, var(--dim)); stroke: var(--note, var(--dim)); vector-effect: non-scaling-stroke }
+polygon, rect { fill: var(--note, var(--dim)); stroke: var(--note, var(--dim)); vector-effect: non-scaling-stroke }
 .caption { display: grid; place-content: center; line-height: 1.15; text-align: center; white-space: normal }
 .caption span { color: var(--note, var(--dim)) }
 .playhead { position: absolute; inset-block: 0; width: 1.5px; background: var(--ink); pointer-events: none }

@@ -1,7 +1,7 @@
 // The whole call as the listener hears it, with a button for each beat.
 import ../game
 import ../playback
-import ../rules/ear
+import ../rules/ear { HeardNote }
 import ../rules/hearing { Hearing }
 import ../rules/song { beat_ticks }
 import ../rules/traces
@@ -37,7 +37,11 @@ view Beat(heard: Hearing, beat: Int) {
       preserveAspectRatio="none"
       aria-hidden="true"
     >
-      <polygon points={traces.outline(samples)}/>
+      if notes.size > 1 and heard.whale.role is :waiting(_) {
+        <NoteBars notes={notes}/>
+      } else {
+        <polygon points={traces.outline(samples)}/>
+      }
       <path class="threshold" d="M0 {threshold}H{beat_ticks}M0 {-threshold}H{beat_ticks}"/>
     </svg>
     <span class="caption">
@@ -52,4 +56,19 @@ view Beat(heard: Hearing, beat: Int) {
       }
     </span>
   </button>
+}
+
+// A waiting whale judges each note by itself, so their sum could cross its line though none counts.
+view NoteBars(notes: [HeardNote]) {
+  share = beat_ticks / notes.size
+
+  for place, it in notes key it.note.name {
+    <rect
+      class="note-{it.note.name}"
+      x={place * share + share / 6}
+      y={-it.loudness}
+      width={share * 2 / 3}
+      height={2 * it.loudness}
+    />
+  }
 }
