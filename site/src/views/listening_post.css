@@ -34,7 +34,7 @@ h3 small { margin-inline-start: 8px; color: var(--dim); font-size: inherit; font
 .all-beats:hover { border-color: var(--dim) }
 .all-beats[aria-pressed="true"] { background: var(--ink); color: var(--night) }
 
-@media (min-width: 601px) { .plots:has(:global(#beat-4)) { grid-template-columns: minmax(17rem, 3fr) minmax(0, 7fr) } }
+@media (min-width: 601px) { .plots:has(:global(#beat-2)) { grid-template-columns: minmax(17rem, 3fr) minmax(0, 7fr) } }
 @media (max-width: 600px) { .plots { grid-template-columns: minmax(0, 1fr) } }
 
 /* In one column, the sliders go between the tabs and the plots. */
