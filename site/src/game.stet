@@ -16,7 +16,17 @@ pub live puzzle = if @is_open_sea {
   voyage.puzzles[@number - 1]
 }
 
-pub var singers = remembered_choir()
+// Buoys are saved, undone and redone together with whether they had help, so they can't lose that.
+data Attempt { singers: Choir, is_helped: Bool }
+
+// Being offered help changes nothing that Undo could take back.
+fn Attempt.is_a_step_from(self, before: Attempt) -> Bool {
+  @singers != before.singers or (before.is_helped and not @is_helped)
+}
+
+var attempt = remembered_attempt()
+pub live singers = @attempt.singers
+pub live is_helped = @attempt.is_helped
 
 pub live hearings = @puzzle.scene.hearings(@singers)
 
@@ -31,7 +41,7 @@ pub live beats = @puzzle.scene.beats(@singers)
 // The water can show every beat at once, while the close-up stays on its own.
 pub var shows_all_beats = false
 
-var history = undo.History<Choir>.new()
+var history = undo.History<Attempt>.new()
 
 // A run of changes to one setting of one buoy, such as a drag, is undone as one step.
 type Gesture = moving(Int) | delaying(Int) | fading(Int)
@@ -43,7 +53,7 @@ pub live can_redo = @history.can_redo()
 pub fn open(wanted: Int) {
   if wanted == @number { return }
   @number = wanted
-  @singers = remembered_choir()
+  @attempt = remembered_attempt()
   (@listener, @beat, @shows_all_beats) = (0, 0, false)
   @history.clear()
   end_gesture()
@@ -57,13 +67,17 @@ pub fn sail_on() {
   open(next)
 }
 
+fn remembered_attempt() -> Attempt {
+  Attempt { singers: remembered_choir(), is_helped: logbook.is_helped(@number) }
+}
+
 fn remembered_choir() -> Choir {
   buoys = logbook.buoys_in(@number) else return @puzzle.starting_choir()
   Choir.of(@puzzle.limits, buoys) else @puzzle.starting_choir()
 }
 
 task follow_other_tabs {
-  restart on logbook.buoys_in(@number)
+  restart on logbook.buoys_in(@number), logbook.is_helped(@number)
 
   catch_up()
 }
@@ -71,13 +85,17 @@ task follow_other_tabs {
 // Takes the buoys that another tab has saved. Undo starts afresh, or it would erase them.
 fn catch_up() {
   logbook.read_again()
-  if @singers == remembered_choir() { return }
-  @singers = remembered_choir()
-  @history.clear()
-  end_gesture()
+  saved = remembered_attempt()
+  if saved == @attempt { return }
+  if saved.is_a_step_from(@attempt) {
+    @history.clear()
+    end_gesture()
+  }
+
+  @attempt = saved
 }
 
-fn remember_buoys() { logbook.record_buoys(@number, @singers.buoys) }
+fn remember_buoys() { logbook.record_buoys(@number, @singers.buoys, @is_helped) }
 
 pub fn listen_as(whale: Int) { @listener = whale }
 
@@ -110,41 +128,52 @@ pub fn set_rests(index: Int, beats: Int) {
   change_buoy(index, none, buoy => Buoy { ..buoy, rests })
 }
 
-pub fn moor() { change(none, (edit it) => it.moor()) }
+pub fn moor() { change(none, (edit it) => it.singers.moor()) }
 
-pub fn haul_in() { change(none, (edit it) => it.haul_in()) }
+pub fn haul_in() { change(none, (edit it) => it.singers.haul_in()) }
 
-pub fn start_over() { change(none, (edit it) => it = @puzzle.starting_choir()) }
+pub fn start_over() {
+  change(none, (edit it) => it = Attempt { singers: @puzzle.starting_choir(), is_helped: false })
+}
 
-pub fn show_solution() { change(none, (edit it) => it = @puzzle.solving_choir()) }
+pub fn show_solution() {
+  change(none, (edit it) => it = Attempt { singers: @puzzle.solving_choir(), is_helped: true })
+}
 
 pub fn end_gesture() { @gesture = none }
 
-pub fn step_back() {
-  catch_up()
-  if @history.undo(edit @singers) { remember_buoys() }
-  end_gesture()
-}
+pub fn step_back() { retrace((edit it) => @history.undo(edit it)) }
 
-pub fn step_forward() {
+pub fn step_forward() { retrace((edit it) => @history.redo(edit it)) }
+
+// Undo and Redo can bring help back, but only Start over clears it.
+fn retrace(take_step: fn(edit Attempt) -> Bool) {
   catch_up()
-  if @history.redo(edit @singers) { remember_buoys() }
+  var retraced = copy @attempt
+  if take_step(edit retraced) {
+    @attempt = Attempt { ..retraced, is_helped: retraced.is_helped or @is_helped }
+    remember_buoys()
+  }
+
   end_gesture()
 }
 
 fn change_buoy(index: Int, part_of: Gesture?, changed: fn(Buoy) -> Buoy) {
   change(part_of, (edit it) => {
-    if it.buoys.get(index) is some(buoy) { it.set(index, changed(buoy)) }
+    if it.singers.buoys.get(index) is some(buoy) { it.singers.set(index, changed(buoy)) }
   })
 }
 
-fn change(part_of: Gesture?, make_change: fn(edit Choir)) {
+fn change(part_of: Gesture?, make_change: fn(edit Attempt)) {
   catch_up()
-  var changed = copy @singers
+  var changed = copy @attempt
   make_change(edit changed)
-  if changed == @singers { return }
-  if part_of is none or part_of != @gesture { @history.record(@singers) }
-  @gesture = part_of
-  @singers = changed
+  if changed == @attempt { return }
+  if changed.is_a_step_from(@attempt) {
+    if part_of is none or part_of != @gesture { @history.record(@attempt) }
+    @gesture = part_of
+  }
+
+  @attempt = changed
   remember_buoys()
 }

@@ -1,5 +1,5 @@
 import test_tabs { css, wait }
-import ./playing { open_puzzle, readings }
+import ./playing { ask_for_solution, open_puzzle, open_solution, readings, says_helped }
 
 with test_tabs
 
@@ -79,4 +79,47 @@ test "buoys that were sung are a step of Undo, whichever control made them" {
     tab.press("ctrl+z")
     expect (readings(tab), tab.attribute("Buoy A", "transform")) == sung
   }
+}
+
+test "a shown solution leaves its own puzzle helped until Start over, though it's undone" {
+  set_time_limit(120s)
+  tab = open_solution(1)
+  expect tab.has_text(css("#helped"), "Start over")
+  tab.click("Undo")
+  expect says_helped(tab)
+  tab.click("Puzzle 2")
+  expect not says_helped(tab)
+  tab.click("Puzzle 1")
+  tab.reload()
+  expect says_helped(tab)
+  tab.click("Start over")
+  tab.reload()
+  expect not says_helped(tab)
+}
+
+test "going back past Start over brings the help back, and going forward doesn't clear it" {
+  set_time_limit(120s)
+  tab = open_solution(1)
+  tab.click("Start over")
+  tab.type("Delay of A", "3")
+  tab.click("Undo")
+  expect not says_helped(tab)
+  tab.click("Undo")
+  expect says_helped(tab) and readings(tab)[2] == "2.05 ms"
+  tab.click("Redo")
+  expect says_helped(tab) and readings(tab)[2] == "0.80 ms"
+}
+
+test "another tab's help leaves Undo alone, and its Start over leaves no solution to redo" {
+  set_time_limit(120s)
+  (one, other) = (open_puzzle(1), open_puzzle(1))
+  one.type("Delay of B", "41")
+  ask_for_solution(other)
+  expect says_helped(one)
+  one.click("Undo")
+  expect says_helped(one) and not one.is_disabled("Redo")
+
+  // These are the first buoys already, so this changes only the help.
+  other.click("Start over")
+  expect not says_helped(one) and one.is_disabled("Redo")
 }

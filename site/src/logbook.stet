@@ -5,8 +5,21 @@ import ./rules/choir { Buoy }
 import ./rules/hearing { Hearing }
 
 // Puzzles are known by their numbers.
-data Logbook { last_opened: Int = 1, solved: List<Int> = [], buoys: Map<Int, List<Buoy>> = Map() }
+data Logbook {
+  last_opened: Int = 1,
+  solved: List<Int> = [],
+  buoys: Map<Int, List<Buoy>> = Map(),
+  helped: Map<Int, Bool> = Map(),
+}
+
 Logbook is Json
+
+fn Logbook.is_helped(self, number: Int) -> Bool {
+  // Saved buoys count as helped unless the logbook says that they weren't.
+  claim if @buoys.has(number) { result == (@helped.get(number) != some(false)) }
+
+  @helped.get(number) else @buoys.has(number)
+}
 
 fn Logbook.note_opening(edit self, number: Int) {
   claim identical(self, Logbook { ..old self, last_opened: number })
@@ -14,16 +27,20 @@ fn Logbook.note_opening(edit self, number: Int) {
   @last_opened = number
 }
 
-fn Logbook.note_buoys(edit self, number: Int, buoys: [Buoy]) {
+fn Logbook.note_buoys(edit self, number: Int, buoys: [Buoy], is_helped: Bool) {
   claim @buoys.get(number) is some(kept) and kept == buoys
+  claim @is_helped(number) == is_helped
 
-  // No win is gained or lost, and nor are another puzzle's buoys.
-  claim identical(self, Logbook { ..old self, buoys: @buoys })
+  // No win is gained or lost, and nor are another puzzle's buoys or its record of help.
+  claim identical(self, Logbook { ..old self, buoys: @buoys, helped: @helped })
   claim every other: Int {
-    other == number or @buoys.get(other) == (old @buoys).get(other)
+    other == number
+      or (@buoys.get(other) == (old @buoys).get(other)
+        and @helped.get(other) == (old @helped).get(other))
   }
 
   @buoys[number] = buoys
+  @helped[number] = is_helped
 }
 
 fn Logbook.note_call(edit self, number: Int, hearings: [Hearing]) {
@@ -46,13 +63,15 @@ fn read_logbook(text: Str) -> Logbook? {
 data Opening is Json { last_opened: Int }
 data Wins is Json { solved: List<RawJson> }
 data Moorings is Json { buoys: List<RawJson> }
+data Help is Json { helped: List<RawJson> }
 
 // Returns none if no part can be read.
 fn salvage(text: Str) -> Logbook? {
   opening = json.try_decode<Opening>(text)
   wins = json.try_decode<Wins>(text)
   moorings = json.try_decode<Moorings>(text)
-  if opening is none and wins is none and moorings is none { return none }
+  help = json.try_decode<Help>(text)
+  if opening is none and wins is none and moorings is none and help is none { return none }
 
   var book = Logbook {}
   if opening is some(part) { book.last_opened = part.last_opened }
@@ -60,6 +79,13 @@ fn salvage(text: Str) -> Logbook? {
   if moorings is some(part) {
     for (number, buoys) in readable<(Int, List<Buoy>)>(part.buoys) {
       if not book.buoys.has(number) { book.buoys[number] = buoys }
+    }
+  }
+
+  if help is some(part) {
+    for (number, is_helped) in readable<(Int, Bool)>(part.helped) {
+      // Of two records that disagree, the one that gives no star is believed.
+      if is_helped or not book.helped.has(number) { book.helped[number] = is_helped }
     }
   }
 
@@ -81,10 +107,12 @@ pub fn is_solved(number: Int) -> Bool { @saved.value.solved.has(number) }
 
 pub fn buoys_in(number: Int) -> List<Buoy>? { @saved.value.buoys.get(number) }
 
+pub fn is_helped(number: Int) -> Bool { @saved.value.is_helped(number) }
+
 pub fn record_opening(number: Int) { @saved.change(it => it.note_opening(number)) }
 
-pub fn record_buoys(number: Int, buoys: [Buoy]) {
-  @saved.change(it => it.note_buoys(number, buoys))
+pub fn record_buoys(number: Int, buoys: [Buoy], is_helped: Bool) {
+  @saved.change(it => it.note_buoys(number, buoys, is_helped))
 }
 
 pub fn record_call(number: Int, hearings: [Hearing]) {

@@ -270,12 +270,28 @@ fn written_entry(number: Int, buoys: [Buoy], damage: Damage?) -> Text {
   listed(["{number}", listed(items)])
 }
 
+type HelpDamage = entry(Rubbish) | number(Rubbish) | answer(Rubbish)
+
+fn written_help(number: Int, was_helped: Bool, damage: HelpDamage?) -> Text {
+  match damage {
+    none => listed(["{number}", "{was_helped}"])
+    some(:entry(rubbish)) => rubbish.text
+    some(:number(rubbish)) => listed([rubbish.text, "{was_helped}"])
+
+    // `true` is a sound answer here, so 0 stands in for it.
+    some(:answer(:truth)) => listed(["{number}", "0"])
+    some(:answer(rubbish)) => listed(["{number}", rubbish.text])
+  }
+}
+
 test "whatever is damaged, just the sound parts of a logbook are read, and saved again" (
   last_opened: (Int, Rubbish?),
   wins: List<(Int, Rubbish?)>,
   all_wins: Rubbish?,
   entries: Map<Int, (List<Buoy>, Damage?)>,
   all_entries: Rubbish?,
+  help: Map<Int, (Bool, HelpDamage?)>,
+  all_help: Rubbish?,
 ) {
   var sound = Logbook {}
   if last_opened.1 is none { sound.last_opened = last_opened.0 }
@@ -287,12 +303,18 @@ test "whatever is damaged, just the sound parts of a logbook are read, and saved
     if damage is none and all_entries is none { sound.buoys[number] = buoys }
   }
 
+  for number, (was_helped, damage) in help {
+    if damage is none and all_help is none { sound.helped[number] = was_helped }
+  }
+
   text = `{"last_opened":`
     + written(last_opened.0, last_opened.1)
     + `,"solved":`
     + listed(wins.map(win => written(win.0, win.1)), damage: all_wins)
     + `,"buoys":`
     + listed(entries.map((number, it) => written_entry(number, it.0, it.1)), damage: all_entries)
+    + `,"helped":`
+    + listed(help.map((number, it) => written_help(number, it.0, it.1)), damage: all_help)
     + `}`
   expect (read_logbook(text) else Logbook {}) == sound
   expect read_logbook(json.encode(sound)) == sound
@@ -317,4 +339,25 @@ test "of two sets of buoys for one puzzle, the first that can be read is used" {
 
 test "text that isn't a JSON object isn't a logbook" {
   expect read_logbook(each("", "whale", "null", "[1,2]", `{"solved":[1,2`)) is none
+}
+
+test "saved buoys count as helped unless their record of help is sound, and says that they weren't" {
+  (record, was_helped) = each(
+    (`,"helped":[[2,false]]`, false),
+    (`,"helped":[7,[2,false]]`, false),
+    ("", true),
+    (`,"helped":null`, true),
+    (`,"helped":[[2,null]]`, true),
+    (`,"helped":[[2]]`, true),
+    (`,"helped":[[3,false]]`, true),
+    (`,"helped":[[2,false],[2,true]]`, true),
+    (`,"helped":[[2,true],[2,false]]`, true),
+    (`,"helped":[[2,true]],"helped":[[2,false]]`, true),
+  )
+  book = read_logbook(`{"buoys":[[2,[]]]` + record + `}`) else panic("it's a logbook")
+  expect book.is_helped(2) == was_helped and not book.is_helped(1)
+}
+
+test "a helped puzzle stays helped when its buoys are damaged" {
+  expect read_logbook(`{"buoys":[[2,[0]]],"helped":[[2,true]]}`)?.is_helped(2) == true
 }

@@ -17,10 +17,16 @@ pub fn open_puzzle(number: Int) -> BrowserTab {
 pub fn open_solution(number: Int) -> BrowserTab {
   tab = open_puzzle(number)
   tab.set_frame_rate(2)
-  tab.click("Hint")
-  tab.click("Show me a solution")
+  ask_for_solution(tab)
   tab
 }
+
+pub fn ask_for_solution(tab: BrowserTab) {
+  tab.click("Hint")
+  tab.click("Show me a solution")
+}
+
+pub fn says_helped(tab: BrowserTab) -> Bool { tab.has_text(css("#helped"), "You've had help") }
 
 pub fn open_logbook(text: Str) -> BrowserTab {
   tab = open_puzzle(1)

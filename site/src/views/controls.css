@@ -36,6 +36,8 @@ section { display: grid; gap: 6px; outline: none }
 .reading { color: var(--ink); font-variant-numeric: tabular-nums; text-align: end; white-space: nowrap }
 .tools { display: flex; align-items: center; gap: 4px }
 .tools .end { margin-inline-start: auto }
+#helped { margin: 0; color: var(--dim); font-size: 0.82rem; line-height: 1.35 }
+#helped :global(svg) { display: inline; vertical-align: -0.15em }
 .moor, .full { width: 7.5em; font-size: 0.87rem }
 .full { color: var(--dim); text-align: center }
 .moor { border: 1px dashed var(--buoy); background: none; color: var(--buoy) }

@@ -50,6 +50,13 @@ pub view Controls() {
         <Icon name={icons.rotate_ccw}/>
       </button>
     </div>
+    <p id="helped" role="status">
+      if game.is_helped {
+        "You've had help here, so a win won't earn a star. Start over "
+        <Icon name={icons.rotate_ccw}/>
+        " to clear that."
+      }
+    </p>
   </section>
 }
 
