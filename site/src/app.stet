@@ -14,9 +14,9 @@ import ./views/masthead { Masthead }
 
 with Speaker = BrowserSpeaker {}
 
-// A puzzle is marked as solved only by singing its call, and only after that has been played.
+// A puzzle is solved or starred only by singing its call, and only after that has been played.
 claim never uses logbook.record_call except [playback.sing]
-claim before logbook.record_call(_, _) { playback.play_through returned _ }
+claim before logbook.record_call(_, _, _) { playback.play_through returned _ }
 
 view Page() {
   <div

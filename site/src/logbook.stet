@@ -10,6 +10,7 @@ data Logbook {
   solved: List<Int> = [],
   buoys: Map<Int, List<Buoy>> = Map(),
   helped: Map<Int, Bool> = Map(),
+  starred: List<Int> = [],
 }
 
 Logbook is Json
@@ -31,7 +32,7 @@ fn Logbook.note_buoys(edit self, number: Int, buoys: [Buoy], is_helped: Bool) {
   claim @buoys.get(number) is some(kept) and kept == buoys
   claim @is_helped(number) == is_helped
 
-  // No win is gained or lost, and nor are another puzzle's buoys or its record of help.
+  // No win or star is gained or lost, and nor are another puzzle's buoys or its record of help.
   claim identical(self, Logbook { ..old self, buoys: @buoys, helped: @helped })
   claim every other: Int {
     other == number
@@ -43,16 +44,30 @@ fn Logbook.note_buoys(edit self, number: Int, buoys: [Buoy], is_helped: Bool) {
   @helped[number] = is_helped
 }
 
-fn Logbook.note_call(edit self, number: Int, hearings: [Hearing]) {
+// Says whether the call earns a star. `was_helped` is the singer's own record, since the logbook
+// may have been changed or damaged since it gave out the buoys that were sung.
+fn Logbook.note_call(edit self, number: Int, hearings: [Hearing], was_helped: Bool) -> Bool {
   // A call wins only its own puzzle, and only if it's a solution. No win is ever taken back.
   claim every puzzle: Int {
     @solved.has(puzzle)
       == ((old @solved).has(puzzle) or (puzzle == number and hearing.is_solved(hearings)))
   }
 
-  claim identical(self, Logbook { ..old self, solved: @solved })
+  // The same goes for a star, which also takes a puzzle that neither record calls helped.
+  claim result == (hearing.is_solved(hearings) and not was_helped and not old @is_helped(number))
+  claim every puzzle: Int {
+    @starred.has(puzzle) == ((old @starred).has(puzzle) or (puzzle == number and result))
+  }
 
-  if hearing.is_solved(hearings) and not @solved.has(number) { @solved.push(number) }
+  // Saved buoys whose record of help is missing, as it is once it's damaged, never earn one.
+  claim if @buoys.has(number) and not @helped.has(number) { @starred == old @starred }
+  claim identical(self, Logbook { ..old self, solved: @solved, starred: @starred })
+
+  if not hearing.is_solved(hearings) { return false }
+  if not @solved.has(number) { @solved.push(number) }
+  if was_helped or @is_helped(number) { return false }
+  if not @starred.has(number) { @starred.push(number) }
+  true
 }
 
 fn read_logbook(text: Str) -> Logbook? {
@@ -64,6 +79,7 @@ data Opening is Json { last_opened: Int }
 data Wins is Json { solved: List<RawJson> }
 data Moorings is Json { buoys: List<RawJson> }
 data Help is Json { helped: List<RawJson> }
+data Stars is Json { starred: List<RawJson> }
 
 // Returns none if no part can be read.
 fn salvage(text: Str) -> Logbook? {
@@ -71,11 +87,15 @@ fn salvage(text: Str) -> Logbook? {
   wins = json.try_decode<Wins>(text)
   moorings = json.try_decode<Moorings>(text)
   help = json.try_decode<Help>(text)
-  if opening is none and wins is none and moorings is none and help is none { return none }
+  stars = json.try_decode<Stars>(text)
+  if opening is none and wins is none and moorings is none and help is none and stars is none {
+    return none
+  }
 
   var book = Logbook {}
   if opening is some(part) { book.last_opened = part.last_opened }
   if wins is some(part) { book.solved = readable<Int>(part.solved) }
+  if stars is some(part) { book.starred = readable<Int>(part.starred) }
   if moorings is some(part) {
     for (number, buoys) in readable<(Int, List<Buoy>)>(part.buoys) {
       if not book.buoys.has(number) { book.buoys[number] = buoys }
@@ -105,6 +125,8 @@ pub fn last_opened() -> Int { @saved.value.last_opened }
 
 pub fn is_solved(number: Int) -> Bool { @saved.value.solved.has(number) }
 
+pub fn is_starred(number: Int) -> Bool { @saved.value.starred.has(number) }
+
 pub fn buoys_in(number: Int) -> List<Buoy>? { @saved.value.buoys.get(number) }
 
 pub fn is_helped(number: Int) -> Bool { @saved.value.is_helped(number) }
@@ -115,6 +137,7 @@ pub fn record_buoys(number: Int, buoys: [Buoy], is_helped: Bool) {
   @saved.change(it => it.note_buoys(number, buoys, is_helped))
 }
 
-pub fn record_call(number: Int, hearings: [Hearing]) {
-  @saved.change(it => it.note_call(number, hearings))
+// Says whether the call earns a star.
+pub fn record_call(number: Int, hearings: [Hearing], was_helped: Bool) -> Bool {
+  @saved.change(it => it.note_call(number, hearings, was_helped))
 }

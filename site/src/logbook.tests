@@ -292,6 +292,8 @@ test "whatever is damaged, just the sound parts of a logbook are read, and saved
   all_entries: Rubbish?,
   help: Map<Int, (Bool, HelpDamage?)>,
   all_help: Rubbish?,
+  stars: List<(Int, Rubbish?)>,
+  all_stars: Rubbish?,
 ) {
   var sound = Logbook {}
   if last_opened.1 is none { sound.last_opened = last_opened.0 }
@@ -307,6 +309,10 @@ test "whatever is damaged, just the sound parts of a logbook are read, and saved
     if damage is none and all_help is none { sound.helped[number] = was_helped }
   }
 
+  for (number, damage) in stars {
+    if damage is none and all_stars is none { sound.starred.push(number) }
+  }
+
   text = `{"last_opened":`
     + written(last_opened.0, last_opened.1)
     + `,"solved":`
@@ -315,6 +321,8 @@ test "whatever is damaged, just the sound parts of a logbook are read, and saved
     + listed(entries.map((number, it) => written_entry(number, it.0, it.1)), damage: all_entries)
     + `,"helped":`
     + listed(help.map((number, it) => written_help(number, it.0, it.1)), damage: all_help)
+    + `,"starred":`
+    + listed(stars.map(star => written(star.0, star.1)), damage: all_stars)
     + `}`
   expect (read_logbook(text) else Logbook {}) == sound
   expect read_logbook(json.encode(sound)) == sound

@@ -18,6 +18,9 @@ pub var stage = Stage.quiet
 // How long this stage has lasted.
 var ticks = 0
 
+// Whether the latest call to be judged earned a star.
+pub var earned_star = false
+
 pub live is_singing = @stage is :spreading | :calling
 pub live has_outcome = @stage is :replying | :finished
 
@@ -59,7 +62,7 @@ pub action sing() {
   enter(:calling)
   await play_through(game.heard.samples)
   enter(:replying)
-  logbook.record_call(game.number, game.hearings)
+  @earned_star = logbook.record_call(game.number, game.hearings, game.is_helped)
   await play_through(voices.replies(game.hearings))
   enter(:finished)
 }

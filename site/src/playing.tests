@@ -48,6 +48,14 @@ pub fn sing(tab: BrowserTab) -> Text {
   tab.texts(css("#outcome"))[0]
 }
 
+// Sings the call, and returns what the page says it won, if anything.
+pub fn sing_for_prize(tab: BrowserTab) -> Text {
+  _ = sing(tab)
+  tab.texts(css("[role=status] #prize")).join("")
+}
+
+pub fn starred(tab: BrowserTab) -> List<Text> { tab.texts(css(".stop:has(.star)")) }
+
 pub fn point(tab: BrowserTab, x: F64, y: F64) { tab.point_at(css("#chart"), x, y) }
 
 pub fn readings(tab: BrowserTab) -> List<Text> { tab.texts(css(".reading")) }

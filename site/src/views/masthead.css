@@ -3,6 +3,7 @@ h1 { margin: 0 auto 0 0; font-size: 1.5rem; font-style: italic; font-weight: 500
 nav { display: flex; flex-wrap: wrap; gap: 4px }
 
 .stop {
+  position: relative;
   min-width: 32px;
   min-height: 32px;
   height: 32px;
@@ -17,6 +18,8 @@ nav { display: flex; flex-wrap: wrap; gap: 4px }
 .stop[aria-current] { background: var(--ink); color: var(--night) }
 .stop.solved { border-color: var(--gold); color: var(--gold) }
 .stop.solved[aria-current] { background: var(--gold); color: var(--night) }
+.star { position: absolute; inset: -7px -3px auto auto; display: flex }
+.star :global(svg) { width: 16px; height: 16px; fill: var(--gold); stroke: var(--night) }
 .open-sea { padding-inline: 12px }
 
 @media (max-width: 600px) {

@@ -1,9 +1,12 @@
+import icons { Icon }
 import ../game
 import ../logbook
 import ../rules/voyage
 import ./help { HowToPlay }
 
 pub view Masthead() {
+  live is_sea_starred = game.is_open_sea and logbook.is_starred(game.number)
+
   <header>
     <h1>"Calling One Whale"</h1>
     <HowToPlay/>
@@ -12,24 +15,35 @@ pub view Masthead() {
         number = index + 1
         <button
           class="stop"
-          aria-label="Puzzle {number}"
+          aria-label="Puzzle {number}{star_words(logbook.is_starred(number))}"
           class.solved={logbook.is_solved(number)}
           data-tip="{puzzle.title}{if logbook.is_solved(number) { ", solved" } else { "" }}"
           aria-current={if game.number == number { "step" }}
           on.click={game.open(number)}
         >
           "{number}"
+          if logbook.is_starred(number) { <Star/> }
         </button>
       }
       <button
         class="stop open-sea"
+        aria-label="Open sea{star_words(@is_sea_starred)}"
         class.solved={game.is_open_sea and logbook.is_solved(game.number)}
         aria-current={if game.is_open_sea { "step" }}
         data-tip="A new puzzle at each press"
         on.click={game.sail_on()}
       >
         "Open sea"
+        if @is_sea_starred { <Star/> }
       </button>
     </nav>
   </header>
+}
+
+view Star() {
+  <span class="star"><Icon name={icons.star}/></span>
+}
+
+fn star_words(is_starred: Bool) -> Str {
+  if is_starred { ", star earned" } else { "" }
 }

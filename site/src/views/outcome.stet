@@ -1,6 +1,7 @@
 // Says how the call went, once it has been sung.
 import icons { Icon }
 import ../game
+import ../logbook
 import ../playback
 import ../rules/hearing { Hearing, Reaction }
 
@@ -14,16 +15,19 @@ pub view Outcome() {
     class.lost={playback.has_outcome and not @is_right}
     tabindex="-1"
   >
-    <p id="outcome" role="status">
-      match playback.stage {
-        :spreading => "The call spreads out, in slow motion…"
-        :calling => "This is what {game.heard.whale.name} hears."
-        :replying | :finished => "{story(game.hearings)}"
-        :quiet | :listening if @is_right => "That should do it. Sing the call!"
-        :listening => "Change a buoy, or pick another whale, and hear the difference."
-        :quiet => "Bright water is loud, and dark water is quiet. Turn your sound on."
-      }
-    </p>
+    <div role="status">
+      <p id="outcome">
+        match playback.stage {
+          :spreading => "The call spreads out, in slow motion…"
+          :calling => "This is what {game.heard.whale.name} hears."
+          :replying | :finished => "{story(game.hearings)}"
+          :quiet | :listening if @is_right => "That should do it. Sing the call!"
+          :listening => "Change a buoy, or pick another whale, and hear the difference."
+          :quiet => "Bright water is loud, and dark water is quiet. Turn your sound on."
+        }
+      </p>
+      if @is_won { <p id="prize">{prize(playback.earned_star, logbook.is_starred(game.number))}</p> }
+    </div>
     if @is_won {
       <button class="small" on.click={game.open(game.number + 1)}>
         "Next"<Icon name={icons.arrow_right}/>
@@ -40,6 +44,12 @@ fn story(hearings: [Hearing]) -> Text {
   }
 
   sentences.join(" ")
+}
+
+table prize(earned_star: Bool, has_star: Bool) -> Str {
+  true  | _     => "That earns a star!"
+  false | true  => "A helped win. Your star stays."
+  false | false => "A helped win, with no star."
 }
 
 table deed(reaction: Reaction) -> Str {
