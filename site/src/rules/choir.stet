@@ -17,6 +17,19 @@ pub type Radius = Int where 10 <= it <= 180
 pub data Buoy { at: Point, delay: Delay = 0, volume: Volume = 100, rests: Rests = 0 }
 pub Buoy is Json
 
+// A buoy to put in place of the one at `index`, or to moor if that's just past the last.
+pub data Change { index: Size, buoy: Buoy }
+
+pub fn Change.made_to(self, buoys: [Buoy]) -> List<Buoy> {
+  require @index <= buoys.size
+  claim result.size == max(buoys.size, @index + 1) and result[@index] == @buoy
+  claim every other, kept in buoys { other == @index or result[other] == kept }
+
+  var changed: List<Buoy> = buoys
+  if @index < changed.size { changed[@index] = @buoy } else { changed.push(@buoy) }
+  changed
+}
+
 // The round sandbank, which is the only place that's shallow enough to moor in.
 pub data Bank { center: Point, radius: Radius }
 

@@ -102,6 +102,14 @@ spec fn stays_within(samples: [Int], limit: Int) -> Bool {
   limit >= 0 and every sample in samples { sample.abs() <= limit * height_per_loudness }
 }
 
+// The loudness that the page shows for a whale, beside its threshold.
+pub fn Hearing.figure(self) -> Int {
+  match @whale.role {
+    :waiting(request) => request.faintest(@notes)
+    :asleep(_) => @peak
+  }
+}
+
 pub fn Hearing.samples_in(self, beat: Int) -> [Int] {
   @samples[beat * beat_ticks..(beat + 1) * beat_ticks]
 }

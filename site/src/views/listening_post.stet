@@ -66,12 +66,10 @@ table forecast(reaction: Reaction) -> Str {
 
 view Forecast(heard: Hearing, is_chosen: Bool) {
   threshold = heard.whale.role.threshold()
-  (loudness, figures) = match heard.whale.role {
-    :waiting(request) => {
-      faintest = request.faintest(heard.notes)
-      (faintest, "Faintest note {faintest}, needs {threshold}")
-    }
-    :asleep(_) => (heard.peak, "Hears {heard.peak}, wakes over {threshold}")
+  loudness = heard.figure()
+  figures = match heard.whale.role {
+    :waiting(_) => "Faintest note {loudness}, needs {threshold}"
+    :asleep(_) => "Hears {loudness}, wakes over {threshold}"
   }
 
   <span class="forecast" class.wanted={heard.reaction().is_wanted()}>
