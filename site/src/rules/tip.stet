@@ -1,4 +1,5 @@
 // The one change that's suggested to a player who's stuck.
+import ./berths
 import ./choir { Buoy, Change, Choir, longest_delay }
 import ./hearing
 import ./puzzle { Puzzle }
@@ -16,7 +17,9 @@ pub data Tip {
 pub fn for_buoys(puzzle: Puzzle, singers: Choir) -> Tip? {
   sieve = Sieve()
   if hearing.is_solved(puzzle.scene.hearings(singers)) { return none }
-  change = by_one_slider(sieve, puzzle, singers.buoys) else toward(puzzle.solution, singers.buoys)
+  change = by_one_slider(sieve, puzzle, singers.buoys)
+    else by_one_buoy(sieve, puzzle, singers.buoys)
+    else toward(puzzle.solution, singers.buoys)
   changed = Choir.of(puzzle.limits, change.made_to(singers.buoys))
     else panic("a tip breaks the puzzle's limits")
   hearings = puzzle.scene.hearings(changed)
@@ -49,6 +52,13 @@ fn nudge(index: Size, from: Buoy, to: Buoy) -> Nudge {
   steps =
     (to.delay - from.delay).abs() + (to.volume - from.volume).abs() + (to.rests - from.rests).abs()
   Nudge { steps, change: Change { index, buoy: to } }
+}
+
+const most_leads = 100
+
+fn by_one_buoy(sieve: Sieve, puzzle: Puzzle, buoys: [Buoy]) -> Change? {
+  leads = berths.leads(puzzle, buoys)
+  leads[..min(leads.size, most_leads)].first_where(it => sieve.passes(puzzle, it.made_to(buoys)))
 }
 
 // Gives one more buoy its place in the solution. Mooring comes first, since that keeps all of the

@@ -52,6 +52,33 @@ test "a volume or a rest can be the tip" {
   expect later.figures == [63, 17] and later.solves
 }
 
+test "where no slider will do, one buoy is moved and the others stay as they are" {
+  puzzle = numbered(7)
+  buoys: List<Buoy> = [
+    Buoy { at: Point(177, 55), delay: 40, volume: 89 },
+    Buoy { at: Point(87, 148) },
+    Buoy { at: Point(87, 114), volume: 72 },
+  ]
+  expect plain_slider_tip(puzzle, buoys) is none
+  tip = tip_in(puzzle, buoys)
+  index = tip.change.index
+  expect tip.solves and tip.singers.buoys[index].at != buoys[index].at
+  expect [0, 1, 2].filter(i => tip.singers.buoys[i] != buoys[i]) == [index]
+}
+
+test "the search puts back a buoy that's astray or missing, whatever its letter" {
+  set_time_limit(120s)
+  puzzle = numbered(each(1..=14))
+  for lost in 0..puzzle.solution.size {
+    var others = puzzle.solution.reversed()
+    _ = others.remove(lost)
+    for buoys in [others, [Buoy { at: puzzle.limits.bank.center }] + others] {
+      change = by_one_buoy(Sieve(), puzzle, buoys) else panic("the search missed")
+      expect puzzle.is_solved_by(change.made_to(buoys))
+    }
+  }
+}
+
 test "buoys that solve the puzzle get no tip" {
   puzzle = numbered(each(1..=11))
   expect for_buoys(puzzle, puzzle.solving_choir()) is none

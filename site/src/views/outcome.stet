@@ -26,7 +26,9 @@ pub view Outcome() {
           :quiet => "Bright water is loud, and dark water is quiet. Turn your sound on."
         }
       </p>
-      if @is_won { <p id="prize">{prize(playback.earned_star, logbook.is_starred(game.number))}</p> }
+      if @is_won {
+        <p id="prize">{prize(playback.earned_star, logbook.is_starred(game.number))}</p>
+      }
     </div>
     if @is_won {
       <button class="small" on.click={game.open(game.number + 1)}>
