@@ -51,6 +51,7 @@ h1, h2 { font-family: var(--font-heading) }
 }
 
 .game > .sea { grid-area: sea; display: grid; grid-template-columns: minmax(0, 1fr); gap: 10px }
+.lookout { display: grid; grid-template-columns: minmax(0, 1fr); align-items: start; gap: 10px }
 .game > .brief { grid-area: brief }
 .game > .desk { grid-area: controls; display: grid; gap: 10px }
 
@@ -58,4 +59,12 @@ h1, h2 { font-family: var(--font-heading) }
   .page { padding: 0 10px 16px }
   .game { display: flex; flex-direction: column; align-items: stretch; gap: 8px }
   .game > .sea { display: contents }
+}
+
+/* The chart is pinned here, and a box round it would scroll it away. */
+@media (max-width: 900px) and (orientation: portrait) { .lookout { display: contents } }
+
+/* There's no room for a tip under the chart, so it goes beside it. */
+@media (max-height: 560px) and (orientation: landscape) {
+  .lookout:has(#tip) { grid-template-columns: repeat(2, minmax(0, 1fr)) }
 }

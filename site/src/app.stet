@@ -1,4 +1,5 @@
 import widgets/tooltips
+import ./advice
 import ./commands
 import ./dragging
 import ./logbook
@@ -11,6 +12,7 @@ import ./views/chart { Chart }
 import ./views/controls { Controls }
 import ./views/listening_post { ListeningPost }
 import ./views/masthead { Masthead }
+import ./views/tip_card { TipCard }
 
 with Speaker = BrowserSpeaker {}
 
@@ -28,7 +30,13 @@ view Page() {
     <Masthead/>
     <main class="game">
       <Brief/>
-      <div class="sea"><Chart/><ListeningPost/></div>
+      <div class="sea">
+        <div class="lookout">
+          <Chart/>
+          if advice.shown is some(shown) { <TipCard shown={shown}/> }
+        </div>
+        <ListeningPost/>
+      </div>
       <div class="desk"><Transport/><Outcome/><Controls/></div>
     </main>
     <tooltips.Tooltips/>

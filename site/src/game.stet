@@ -83,7 +83,7 @@ task follow_other_tabs {
 }
 
 // Takes the buoys that another tab has saved. Undo starts afresh, or it would erase them.
-fn catch_up() {
+pub fn catch_up() {
   logbook.read_again()
   saved = remembered_attempt()
   if saved == @attempt { return }
@@ -136,9 +136,13 @@ pub fn start_over() {
   change(none, (edit it) => it = Attempt { singers: @puzzle.starting_choir(), is_helped: false })
 }
 
-pub fn show_solution() {
-  change(none, (edit it) => it = Attempt { singers: @puzzle.solving_choir(), is_helped: true })
+pub fn show_solution() { take_help(@puzzle.solving_choir()) }
+
+pub fn take_help(given: Choir) {
+  change(none, (edit it) => it = Attempt { singers: given, is_helped: true })
 }
+
+pub fn mark_as_helped() { change(none, (edit it) => it.is_helped = true) }
 
 pub fn end_gesture() { @gesture = none }
 

@@ -26,6 +26,13 @@ pub fn ask_for_solution(tab: BrowserTab) {
   tab.click("Show me a solution")
 }
 
+pub fn ask_for_tip(tab: BrowserTab) {
+  tab.click("Hint")
+  tab.click("Help me from here")
+}
+
+pub fn tip_words(tab: BrowserTab) -> List<Text> { tab.texts(css("#tip p")) }
+
 pub fn says_helped(tab: BrowserTab) -> Bool { tab.has_text(css("#helped"), "You've had help") }
 
 pub fn open_logbook(text: Str) -> BrowserTab {

@@ -27,7 +27,12 @@
 .buoy.silent .float { fill: var(--night); stroke: var(--buoy) }
 .buoy.silent text { fill: var(--buoy) }
 
-@media (max-width: 600px) { .buoy > * { scale: 1.7 } }
+.mark { stroke: var(--buoy); stroke-width: 2; pointer-events: none }
+.mark line, .mark circle { stroke-dasharray: 4 3 }
+.mark circle { fill: #040d1799 }
+.mark text { fill: var(--buoy); stroke: none; font-size: 11.5px; font-weight: 700; text-anchor: middle }
+
+@media (max-width: 600px) { .buoy > *, .place > * { scale: 1.7 } }
 
 .answer { fill: none; stroke: var(--gold); pointer-events: none; transition: opacity 2s }
 .answer circle { stroke-width: 2.5; vector-effect: non-scaling-stroke }

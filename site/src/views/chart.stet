@@ -1,9 +1,10 @@
 // The chart of the sea, with its sandbank, whales and buoys.
+import ../advice
 import ../dragging
 import ../game
 import ../playback
 import ../rules/hearing { Hearing, Reaction }
-import ../rules/choir { Buoy, letter }
+import ../rules/choir { Buoy, Change, letter }
 import ../rules/sea { Direction, Point }
 import ./scenery { CliffFace, Sandbank }
 import ./water { Water }
@@ -35,6 +36,7 @@ pub view Chart() {
         />
       }
       for index, buoy in game.singers.buoys key index { <BuoyMarker index={index} buoy={buoy}/> }
+      if advice.shown?.tip is some(tip) { <Mark change={tip.change}/> }
     </svg>
   </div>
 }
@@ -66,6 +68,23 @@ view Wavefronts() {
 fn is_sounding(buoy: Buoy) -> Bool {
   has_a_note = 0 <= playback.lit_beat - buoy.rests < game.puzzle.scene.call.size
   buoy.volume > 0 and (has_a_note or playback.lights_all_beats)
+}
+
+// The new place that a tip proposes, and the way there.
+view Mark(change: Change) {
+  (from, to) = (game.singers.buoys.get(change.index)?.at, change.buoy.at)
+
+  if from == to { return }
+
+  <g class="mark buoy-{change.index}" aria-hidden="true">
+    if from is some(start) {
+      <line x1={start.x} y1={start.y} x2={to.x} y2={to.y}/>
+    }
+    <g class="place" transform="translate({to.x} {to.y})">
+      <circle r="13"/>
+      <text y="4">{letter(change.index)}</text>
+    </g>
+  </g>
 }
 
 view Answer(at: Point) {

@@ -52,9 +52,8 @@ pub view Controls() {
     </div>
     <p id="helped" role="status">
       if game.is_helped {
-        "You've had help here, so a win won't earn a star. Start over "
+        "You've had help here, so a win won't earn a star. To clear that, press Start over "
         <Icon name={icons.rotate_ccw}/>
-        " to clear that."
       }
     </p>
   </section>

@@ -2,6 +2,7 @@
 import icons { Icon }
 import widgets/dialog
 import widgets/shortcuts
+import ../advice
 import ../commands
 import ../game
 
@@ -36,6 +37,14 @@ pub view HowToPlay() {
 pub view Hint() {
   var is_open = false
 
+  fn ask_for_a_tip() {
+    advice.ask()
+    @is_open = false
+    Window.scroll_into_view("chart")
+    Window.scroll_into_view("tip")
+    Window.focus("tip")
+  }
+
   fn give_away() {
     game.show_solution()
     @is_open = false
@@ -45,10 +54,14 @@ pub view Hint() {
     <Icon name={icons.lightbulb}/>"Hint"
   </button>
   if @is_open {
-    <dialog.Dialog aria-label="A hint" on.close={@is_open = false}>
+    <dialog.Dialog class="guide" aria-label="A hint" on.close={@is_open = false}>
       <h2>"A hint"</h2>
       <p>{game.puzzle.hint}</p>
+      <p class="muted">
+        "That hint is free. A tip or a solution means no star, until you start over."
+      </p>
       <footer>
+        <button class="ghost" on.click={ask_for_a_tip()}>"Help me from here"</button>
         <button class="ghost" on.click={give_away()}>"Show me a solution"</button>
         <button class="primary" autofocus on.click={@is_open = false}>"I'll try that"</button>
       </footer>

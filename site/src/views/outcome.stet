@@ -10,6 +10,7 @@ pub view Outcome() {
   live is_won = playback.has_outcome and @is_right
 
   <div
+    id="result"
     class="outcome"
     class.won={@is_won}
     class.lost={playback.has_outcome and not @is_right}
