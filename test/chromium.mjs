@@ -39,7 +39,8 @@ function messagesFrom(pipe) {
 }
 
 // Calls `use` with a function that loads the site afresh, with `script` run ahead of its own.
-// That in turn gives a function that evaluates an expression in the page.
+// That in turn gives a function that evaluates an expression in the page. `use` also gets one that
+// sends Chromium a command.
 export async function withSite(folder, script, use) {
   const server = await serve(folder)
   const origin = `http://127.0.0.1:${server.address().port}`
@@ -85,7 +86,7 @@ export async function withSite(folder, script, use) {
     sessionId = (await send("Target.attachToTarget", { targetId, flatten: true })).sessionId
     await send("Page.enable")
     await send("Page.addScriptToEvaluateOnNewDocument", { source: script })
-    await use(load)
+    await use(load, send)
   } finally {
     browser.kill()
     server.close()

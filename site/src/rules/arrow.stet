@@ -9,7 +9,9 @@ pub fn Arrow.of(note: Note, lag: Int, height: F64) -> Arrow {
   Arrow { x: height * angle.cos(), y: height * angle.sin() }
 }
 
-pub fn Arrow.length(self) -> F64 { (@x * @x + @y * @y).sqrt() }
+pub fn Arrow.dot(self, other: Arrow) -> F64 { @x * other.x + @y * other.y }
+
+pub fn Arrow.length(self) -> F64 { @dot(self).sqrt() }
 
 pub fn Arrow.plus(self, other: Arrow) -> Arrow { Arrow { x: @x + other.x, y: @y + other.y } }
 

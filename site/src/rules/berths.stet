@@ -2,7 +2,7 @@
 // reckoned with steady waves, so these are only leads, which still have to be heard out.
 import ./arrivals { Arrival, arrivals_at }
 import ./arrow { Arrow }
-import ./choir { Bank, Buoy, Change, Rests, longest_delay }
+import ./choir { Bank, Buoy, Change, Delay, Rests, longest_delay }
 import ./hearing { Scene }
 import ./puzzle { Puzzle }
 import ./request { Request }
@@ -21,6 +21,7 @@ pub fn leads(puzzle: Puzzle, buoys: [Buoy]) -> List<Change> {
   places = places_on(puzzle.limits.bank)
   turns =
     Note.all.map(note => List.filled_by(longest_delay + 1, delay => Arrow.of(note, delay, 1.0)))
+  untried = List.filled_by(longest_delay + 1, delay => Tuning { delay })
   var found = List<Lead>()
   for index in 0..min(buoys.size + 1, puzzle.limits.buoys) {
     var others: List<Buoy> = buoys
@@ -28,7 +29,8 @@ pub fn leads(puzzle: Puzzle, buoys: [Buoy]) -> List<Change> {
     for rests in 0..=puzzle.limits.rests {
       for goals in plans(puzzle, others, rests) {
         for at in places {
-          (buoy, leeway) = best_tuning(puzzle.scene, Buoy { at, rests }, goals, turns) else continue
+          (buoy, leeway) =
+            best_tuning(puzzle.scene, Buoy { at, rests }, goals, turns, untried) else continue
           found.push(Lead { change: Change { index, buoy }, leeway })
         }
       }
@@ -53,6 +55,10 @@ fn places_on(bank: Bank) -> List<Point> {
 // whale.
 data Goal { whale: Point, note: Note, others: Arrow, line: F64, is_over: Bool }
 
+fn Goal.shortfall(self) -> F64 {
+  if @is_over { @line - @others.length() } else { @others.length() - @line }
+}
+
 // The sets of goals that would each solve the puzzle, for a buoy that rests this long.
 fn plans(puzzle: Puzzle, others: [Buoy], rests: Rests) -> List<List<Goal>> {
   scene = puzzle.scene
@@ -66,8 +72,8 @@ fn plans(puzzle: Puzzle, others: [Buoy], rests: Rests) -> List<List<Goal>> {
     }
   }
 
-  // A hush rules out more places than a call does, so it's tried first.
-  calls.map(goals => hushes + goals)
+  // The hardest goal rules out the most, so it's tried first.
+  calls.map(goals => (hushes + goals).sorted_by(goal => -goal.shortfall()))
 }
 
 // `sung` is the buoy's note in each beat. Returns none if the sleeper wakes at some other note.
@@ -115,39 +121,55 @@ fn wave_of(arrivals: [Arrival], beat: Int, note: Note) -> Arrow {
 
 // Gives the buoy the delay that leaves the most leeway, and a volume in the middle of that. `turns`
 // is how far each delay turns each note's arrow.
-fn best_tuning(scene: Scene, buoy: Buoy, goals: [Goal], turns: [List<Arrow>]) -> (Buoy, F64)? {
-  var delays = List.filled_by(longest_delay + 1, delay => Int(delay))
-  var lows = List.filled(delays.size, 0.0), highs = List.filled(delays.size, 1.0)
-  for goal in goals {
+fn best_tuning(
+  scene: Scene,
+  buoy: Buoy,
+  goals: [Goal],
+  turns: [List<Arrow>],
+  untried: [Tuning],
+) -> (Buoy, F64)? {
+  var tunings = List<Tuning>()
+  for i, goal in goals {
     own = wave_of(arrivals_at(goal.whale, [buoy], [goal.note], scene.cliff), buoy.rests, goal.note)
-    delays.retain(delay => {
-      delayed = own.times(turns[Int(goal.note)][delay])
-      (lows[delay], highs[delay]) = goal.narrow(lows[delay], highs[delay], delayed)
-      lows[delay] < highs[delay]
-    })
-
-    if delays.is_empty() { return none }
+    tunings = goal.narrow(if i == 0 { untried } else { tunings[..] }, own, turns[Int(goal.note)])
+    if tunings.is_empty() { return none }
   }
 
-  delay = try delays.max_by(it => highs[it] - lows[it])
-  volume = (50.0 * (lows[delay] + highs[delay])).round().to_int_clamped(0, 100)
-  (Buoy { ..buoy, delay, volume }, highs[delay] - lows[delay])
+  best = try tunings.max_by(it => it.high - it.low)
+  volume = (50.0 * (best.low + best.high)).round().to_int_clamped(0, 100)
+  (Buoy { ..buoy, delay: best.delay, volume }, best.high - best.low)
 }
 
-// The part of a range of volumes, from 0 to 1, that meets the goal. It's empty if it ends before it
-// begins.
-fn Goal.narrow(self, low: F64, high: F64, own: Arrow) -> (F64, F64) {
-  // The square of the loudness is a parabola in the volume, and is under the line between its
-  // roots.
-  a = own.x * own.x + own.y * own.y
-  b = own.x * @others.x + own.y * @others.y
-  c = @others.x * @others.x + @others.y * @others.y - @line * @line
-  square = b * b - a * c
-  if square <= 0.0 {
-    return if @is_over { (low, high) } else { (high, low) }
+// A delay, and the range of volumes from 0 to 1 that meets the goals so far.
+data Tuning { delay: Delay, low: F64 = 0.0, high: F64 = 1.0 }
+
+// What's left of the tunings once they have to meet this goal too.
+fn Goal.narrow(self, tunings: [Tuning], own: Arrow, turns: [Arrow]) -> List<Tuning> {
+  // At volume v, the note is under the line where a v² + 2 b v + c < 0. A delay changes only b.
+  a = own.dot(own)
+  c = @others.dot(@others) - @line * @line
+  against = @others.times(Arrow { x: own.x, y: -own.y })
+  var left = List<Tuning>()
+  for it in tunings {
+    b = against.dot(turns[it.delay])
+    square = b * b - a * c
+    if square <= 0.0 {
+      if @is_over { left.push(it) }
+      continue
+    }
+
+    var low = it.low, high = it.high
+    (first, last) = ((-b - square.sqrt()) / a, (-b + square.sqrt()) / a)
+    if not @is_over {
+      (low, high) = (max(low, first), min(high, last))
+    } else if first > low {
+      high = min(high, first)
+    } else {
+      low = max(low, last)
+    }
+
+    if low < high { left.push(Tuning { ..it, low, high }) }
   }
 
-  (first, last) = ((-b - square.sqrt()) / a, (-b + square.sqrt()) / a)
-  if not @is_over { return (max(low, first), min(high, last)) }
-  if first > low { (low, min(high, first)) } else { (max(low, last), high) }
+  left
 }

@@ -1,6 +1,6 @@
 // Tells whether buoys solve a puzzle, and is quick about it when they don't. A tip has to try over
 // a thousand sets of buoys, and there's no time to make and measure all of their samples.
-import ./arrivals { Arrival, arrivals_at }
+import ./arrivals { Arrival, arrivals_at, mix }
 import ./arrow { Arrow }
 import ./choir { Buoy }
 import ./ear { HeardNote, height_per_loudness }
@@ -45,11 +45,12 @@ pub fn Sieve.passes(self, puzzle: Puzzle, buoys: [Buoy]) -> Bool {
 
 data Sleeper { limit: Int, arrivals: List<Arrival> }
 
-// It's a prime, so leaps of this size land on every tick once, and soon on one that's too loud.
+// Leaps of this size land all over a call, so they soon find a tick that's too loud, if many are.
 const leap = 4603
+const leaps = 1000
 
-fn wakes_anyone(sleepers: [Sleeper], ticks: Int) -> Bool {
-  for count in 0..ticks {
+fn wakes_anyone(sleepers: [Sleeper], ticks: Size) -> Bool {
+  for count in 0..leaps {
     tick = count * leap % ticks
     for sleeper in sleepers {
       sample = sleeper.arrivals.sum(arrival => arrival.sample_at(tick))
@@ -57,7 +58,7 @@ fn wakes_anyone(sleepers: [Sleeper], ticks: Int) -> Bool {
     }
   }
 
-  false
+  sleepers.any(sleeper => ear.peak(mix(sleeper.arrivals, ticks)) > sleeper.limit)
 }
 
 fn Sieve.may_answer(self, request: Request, arrivals: [Arrival], beats: Int) -> Bool {

@@ -29,11 +29,6 @@ test "the sieve agrees with a whale, to the last unit of loudness" (
   expect not wakes_anyone([Sleeper { limit: heard.peak, arrivals: heard.arrivals }], ticks)
 }
 
-test "the leaps land on every tick of any call" {
-  ticks = each(1..=6) * beat_ticks
-  expect Set.of(List.filled_by(ticks, count => count * leap % ticks)).size == ticks
-}
-
 test "each puzzle's solution passes, and its first buoys don't" {
   puzzle = voyage.puzzles[each(0..10)]
   expect Sieve().passes(puzzle, puzzle.solution) and not Sieve().passes(puzzle, puzzle.start)
