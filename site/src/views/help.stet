@@ -28,6 +28,18 @@ pub view HowToPlay() {
           "The waiting whale answers if the notes that reach its dashed line are its tune, " "in order and with no others. A sleeper wakes if anything crosses its line."
         </li>
       </ol>
+      <p>
+        <b>"Tips. "</b>
+        "Stuck? Press Hint, and then Help me from here. A tip starts from your own buoys, and "
+        "changes just one. The figures can get worse on the way, but six tips at most solve any "
+        "puzzle."
+      </p>
+      <p>
+        <b>"Stars. "</b>
+        "Solve a puzzle without help to earn its star, for good. The written hint is free. A tip "
+        "that proposes a change, or a shown solution, counts as help until you press Start over, "
+        "even if you don't use it."
+      </p>
       <shortcuts.Sheet commands={commands.all}/>
       <footer><button class="primary" on.click={@is_open = false}>"Dive in"</button></footer>
     </dialog.Dialog>

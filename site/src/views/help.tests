@@ -7,6 +7,7 @@ test "the help opens and closes" {
   tab = open_puzzle(1)
   tab.click("How to play")
   expect tab.is_visible("Go to the next whale")
+  expect tab.has_text(css("dialog"), "Help me from here") and tab.has_text(css("dialog"), "star")
   tab.click("Dive in")
   expect not tab.is_visible("Go to the next whale")
 }
