@@ -1,3 +1,4 @@
+import random
 import test_tabs { BrowserTab, css, wait }
 import ./playing {
   SilentSpeaker, ask_for_tip, open_moored, open_puzzle, readings, says_helped, sing_for_prize,
@@ -200,5 +201,58 @@ test "the longest tip and the chart are both in view, in each layout" {
 
     expect not chart.overlaps(card) and not tab.overflows_horizontally(css("html"))
     if not is_last { tab.click("Do it") }
+  }
+}
+
+type Move = tip | taken_tip | solution | own_solution | undo | redo | start_over | reload | damage
+
+fn make(move: Move, tab: BrowserTab) {
+  match move {
+    :tip => ask_for_tip(tab)
+    :taken_tip => {
+      if not tab.is_visible("Do it") { ask_for_tip(tab) }
+      if tab.is_visible("Do it") { tab.click("Do it") }
+    }
+    :solution => playing.ask_for_solution(tab)
+    :own_solution => tab.type("Delay of B", "40")
+    :undo => tab.press("ctrl+z")
+    :redo => tab.press("ctrl+shift+z")
+    :start_over => tab.click("Start over")
+    :reload => tab.reload()
+    :damage => {
+      logbook = tab.stored(:local, "logbook") else return
+      tab.store(:local, "logbook", logbook.replace("[1,true]", "[1,0]").replace("[1,false]", "[1]"))
+    }
+  }
+}
+
+test "whatever two tabs do, buoys that were given are helped, and only Start over clears that" {
+  set_time_limit(240s)
+  var rng = random.new(each(1, 2, 3))
+  tabs = [open_puzzle(1), open_puzzle(1)]
+  for tab in tabs { tab.set_frame_rate(1) }
+  moves = Move.all[..] + [Move.undo, Move.undo, Move.redo, Move.start_over, Move.start_over]
+  var was_helped = false
+  for _ in 0..30 {
+    (move, tab) = (moves[rng.below(moves.size)], tabs[rng.below(3) / 2])
+    make(move, tab)
+
+    // The player sets no delay but B's, and that only to 2 ms. Neither a tip nor the solution does.
+    settings = readings(tab)
+    is_given = settings[0] != "0.00 ms" or settings[2] is not "0.80 ms" | "2.00 ms"
+    is_helped = says_helped(tab)
+    for it in tabs {
+      expect says_helped(it) == is_helped and readings(it) == settings
+      if is_given or it.is_visible("Do it") { expect is_helped }
+    }
+
+    if move == :start_over { expect not is_helped } else if was_helped { expect is_helped }
+    if move is :own_solution | :reload { expect is_helped == was_helped }
+    if is_given and move is :undo | :redo | :reload | :damage {
+      _ = playing.sing(tab)
+      expect starred(tab) == []
+    }
+
+    was_helped = is_helped
   }
 }
