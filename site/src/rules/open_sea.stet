@@ -29,6 +29,7 @@ const slack = 12
 pub fn numbered(number: Int) -> Puzzle {
   claim result.is_solved_by(result.solution) and not result.is_solved_by(result.start)
   claim result.asks_for_a_hush()
+  claim result.leaves_no_buoy_spare()
 
   var rng = random.new(u64.wrap(number))
   loop {

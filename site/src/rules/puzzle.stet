@@ -23,6 +23,9 @@ pub spec fn Puzzle.calls_one_whale(self) -> Bool {
     and every i in 1..whales.size { whales[i].role is :asleep(_) }
 }
 
+// So a tip never has to haul a buoy in, on its way to the solution.
+pub spec fn Puzzle.leaves_no_buoy_spare(self) -> Bool { @solution.size == @limits.buoys }
+
 // No sleeper's limit is over a third of what the called whale needs.
 pub spec fn Puzzle.asks_for_a_hush(self) -> Bool {
   every called in @scene.whales {

@@ -29,10 +29,13 @@ pub fn Sieve.passes(self, puzzle: Puzzle, buoys: [Buoy]) -> Bool {
   // The shortcuts can only say no.
   claim if result { puzzle.is_solved_by(buoys) }
 
+  if not puzzle.limits.allow(buoys) { return false }
   scene = puzzle.scene
   beats = scene.call.size + puzzle.limits.rests
   var sleepers = List<Sleeper>()
   for whale in scene.whales {
+    invariant every sleeper in sleepers { sleeper.hears_all_within(beats * beat_ticks) }
+
     arrivals = arrivals_at(whale.at, buoys, scene.call, scene.cliff)
     match whale.role {
       :waiting(request) => if not @may_answer(request, arrivals, beats) { return false }
@@ -45,11 +48,17 @@ pub fn Sieve.passes(self, puzzle: Puzzle, buoys: [Buoy]) -> Bool {
 
 data Sleeper { limit: Int, arrivals: List<Arrival> }
 
+spec fn Sleeper.hears_all_within(self, ticks: Int) -> Bool {
+  every arrival in @arrivals { arrival.start() + note_ticks <= ticks }
+}
+
 // Leaps of this size land all over a call, so they soon find a tick that's too loud, if many are.
 const leap = 4603
 const leaps = 1000
 
 fn wakes_anyone(sleepers: [Sleeper], ticks: Size) -> Bool {
+  proved require every sleeper in sleepers { sleeper.hears_all_within(ticks) }
+
   for count in 0..leaps {
     tick = count * leap % ticks
     for sleeper in sleepers {

@@ -21,6 +21,7 @@ pub const puzzles: List<Puzzle> = [
 
 claim every puzzle in puzzles { puzzle.calls_one_whale() }
 claim every puzzle in puzzles { puzzle.asks_for_a_hush() }
+claim every puzzle in puzzles { puzzle.leaves_no_buoy_spare() }
 
 fn waiting(name: Str, at: Point, tune: [Note], loudness: Int) -> Whale {
   Whale { name, at, role: :waiting(Request { tune, loudness }) }
