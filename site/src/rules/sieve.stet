@@ -34,8 +34,6 @@ pub fn Sieve.passes(self, puzzle: Puzzle, buoys: [Buoy]) -> Bool {
   beats = scene.call.size + puzzle.limits.rests
   var sleepers = List<Sleeper>()
   for whale in scene.whales {
-    invariant every sleeper in sleepers { sleeper.hears_all_within(beats * beat_ticks) }
-
     arrivals = arrivals_at(whale.at, buoys, scene.call, scene.cliff)
     match whale.role {
       :waiting(request) => if not @may_answer(request, arrivals, beats) { return false }

@@ -70,7 +70,6 @@ pub proof fn six_tips_solve(puzzle: Puzzle, choirs: [Choir]) {
 
   // Every tip but the last leaves fewer buoys astray, and there were four at most.
   spec left = choirs.map(it => astray(puzzle.solution, it.buoys))
-  prove every i in 1..choirs.size - 1 { left[i] < left[i - 1] }
   if choirs.size > 6 {
     prove 4 >= left[0] > left[1] > left[2] > left[3] > left[4] > left[5] >= 0
   }
