@@ -7,7 +7,7 @@ and then an open sea of generated ones. The page synthesizes all of its sound.
 It's written in Stet, whose pages are experimental. It has been tried only in Chromium.
 
     stet run --watch    # serves the page, and needs Node 22.15 or later
-    stet test --scripts # needs Chromium, and without --scripts leaves out the real sound
+    stet test --scripts # needs Chromium, and without --scripts leaves out the real sound and timing
     stet prove
 
 ## Playing
@@ -58,7 +58,10 @@ It's written in Stet, whose pages are experimental. It has been tried only in Ch
 - If moving one slider would solve the puzzle, that's the tip. The fewest steps win. Ties go to the
   earlier buoy, then to delay, volume and rest in that order, and then to the lower value.
 - Otherwise it looks for one buoy, moved or newly moored and retuned, that solves it. Failing that,
-  it's a step toward a solution, and says so.
+  it's a step toward a solution, and says so. That step gives one more buoy its place and settings
+  in the shown solution, mooring before it moves any, and the figures can get worse on the way.
+- No tip hauls a buoy in. Every shown solution uses them all, and where hauling one in would solve
+  the puzzle, so would its volume slider.
 - **Do it** is one step of Undo, and shows the next tip if one is needed. A tip never sings. Any other
   change to the buoys, in any tab, withdraws it, and so does leaving the puzzle.
 
@@ -68,11 +71,14 @@ It's written in Stet, whose pages are experimental. It has been tried only in Ch
   or damage.
 - A puzzle is *helped* once a tip proposes a change or a solution is shown, even if that's declined
   or undone. It stays so, in every tab, until Start over. If Undo or Redo brings back buoys from
-  before that Start over, it's helped again.
+  before that Start over, it's helped again, until the next Start over.
+- Clearing the help is a step of Undo, even if the buoys were the first ones already. Another tab's
+  tip leaves Undo alone, and its Start over clears it.
 - Singing a solution while the puzzle isn't helped earns its star. A helped win is still a win, and
   can be played again for the star. **A star is never taken back.**
 - Wins from before there were stars have none. Buoys that were saved then, or whose record of help
-  is damaged, count as helped. An unreadable star is dropped alone, and its win stays.
+  is damaged, count as helped. An unreadable star is dropped alone, and its win stays. An unreadable
+  win leaves its star.
 
 ### Limits
 
@@ -87,7 +93,14 @@ It's written in Stet, whose pages are experimental. It has been tried only in Ch
 - Text that isn't a logbook at all starts afresh. That's anything but a JSON object, so it includes
   a logbook that's cut short. A value that's changed to another valid one can't be told from a real
   save, and if a puzzle's buoys are saved twice, the first that can be read is used.
+- The search for one buoy to move or moor can miss. It tries places on a grid 3 units apart, where
+  the sea is 720 wide, with every delay and rest. It ranks them by steady waves, and hears out only
+  the best 100.
+- The page stands still while a tip is worked out. The slowest that was found takes about 0.3 s, or
+  1.2 s with the processor slowed fourfold. It hasn't been tried on a real phone.
 - Copying a solution or a tip by hand, after Start over, can't be caught.
+- A tab that still runs a version from before there were stars drops them when it saves. The wins
+  stay, and all saved buoys then count as helped.
 - A browser has no lock on its storage, so of two saves within a few milliseconds, one may be lost.
 
 ### Proved, and where each proof stops
@@ -113,8 +126,18 @@ It's written in Stet, whose pages are experimental. It has been tried only in Ch
 - Only singing can record a call in the logbook, and only after its step of playing a sound has
   ended. That this step plays the whole call is only tested.
 - Recording a call marks its puzzle as solved if it's a solution, and otherwise changes nothing.
-  Recording buoys or the open puzzle changes no win, and no other puzzle's buoys. That the page
-  passes the right puzzle and whales, and writes the logbook in no other way, is only tested.
+  Recording buoys or the open puzzle changes no win or star, and no other puzzle's buoys or help.
+  That the page passes the right puzzle and whales, and writes the logbook in no other way, is only
+  tested.
+- Recording a call gives a star exactly when it's a solution and neither the tab nor the logbook
+  has the puzzle as helped, and takes no star away. Saved buoys with no record of help earn none.
+  That tips, Undo, Redo, tabs and damage keep that record right is only tested.
+- There's a tip exactly when the buoys don't solve the puzzle, and from any buoys there are never
+  more than six in a row. That working one out never panics is only tested.
+- A tip changes or moors just one buoy, within the puzzle's limits. Its figures and verdict are
+  those of the whales' own samples once it's taken. If it doesn't solve the puzzle, it puts one more
+  of the solution's buoys in place. That the page shows and takes that tip is only tested.
+- Every puzzle's solution uses all of its buoys.
 - There are never more buoys or rests than a choir's limits allow, every buoy is on its sandbank,
   and a change to a buoy that keeps to those limits is made. That the page uses the open puzzle's
   limits, even for saved buoys, is only tested.
@@ -151,6 +174,16 @@ assumes Stet's experimental model of a page.
 - The figures, plots, controls, Undo and saving, with two tabs at once too, even in one puzzle.
 - Just the undamaged parts of a logbook are read and saved again, on generated logbooks with damage
   in any of their parts.
+- The slider that a tip picks is the one that hearing out every step in turn finds, on 60 near
+  misses and on each kind of tie. The shortcuts that make this quick agree with the whales on
+  generated buoys, calls and cliffs.
+- The search puts back any one buoy that's taken from a solution, in the voyage and the first four
+  of the open sea.
+- What a tip says and marks, when it's withdrawn, and that it's in view with the chart in six sizes
+  of window. test/tips.mjs checks that five of the slowest take under two seconds on the built page.
+- Given buoys stay helped while two tabs take tips, undo, redo, start over, reload and have their
+  record of help damaged, at random.
+- All beats, and the plot of notes that share a beat.
 - A held buoy follows just its own finger, with three fingers moving at random.
 - The chart leaves room to scroll by in a low window, and the focus never hides under it.
 - Each of the ten puzzles can be solved, and the first three of the open sea keep their whales. The
@@ -160,10 +193,10 @@ assumes Stet's experimental model of a page.
 
 ## The code
 
-site/src/rules has the rules, with no vars or views. Start at hearing.stet. The files in site/src
-hold the state, and site/src/views draws it.
+site/src/rules has the rules, with no vars or views. Start at hearing.stet, and for tips at
+tip.stet. The files in site/src hold the state, and site/src/views draws it.
 
 The page uses Stet's look, icons, tabs, dialog, tooltips, shortcuts and extra/undo. It leaves out
 extra/zoomable, since the whole sea has to stay in view and a drag moves a buoy; extra/data_table,
 since the buoys' rows are sliders with nothing to sort or filter; and toasts, since an outcome should
-stay until the buoys change.
+stay until the buoys change. A tip isn't a dialog, since that would cover the chart and lock it.
