@@ -71,7 +71,8 @@ It's written in Stet, whose pages are experimental. It has been tried only in Ch
   or damage.
 - A puzzle is *helped* once a tip proposes a change or a solution is shown, even if that's declined
   or undone. It stays so, in every tab, until Start over. If Undo or Redo brings back buoys from
-  before that Start over, it's helped again, until the next Start over.
+  before that Start over, it's helped again, until the next Start over. So it is if a drag that
+  began before it goes on afterward.
 - Clearing the help is a step of Undo, even if the buoys were the first ones already. Another tab's
   tip leaves Undo alone, and its Start over clears it.
 - Singing a solution while the puzzle isn't helped earns its star. A helped win is still a win, and

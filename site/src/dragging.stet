@@ -3,7 +3,15 @@ import ./game
 import ./rules/sea { Point }
 
 // The buoy moves as far as the pointer has since it was pressed, so it doesn't jump when it's held.
-data Hold { puzzle: Int, buoy: Int, from: Point, pointer: Int, client_x: F64, client_y: F64 }
+data Hold {
+  puzzle: Int,
+  buoy: Int,
+  from: Point,
+  was_helped: Bool,
+  pointer: Int,
+  client_x: F64,
+  client_y: F64,
+}
 
 var hold: Hold? = none
 pub live is_holding = @hold is not none
@@ -18,6 +26,7 @@ pub fn grab(buoy: Int, from: Point, event: PointerEvent) {
     puzzle: game.number,
     buoy,
     from,
+    was_helped: game.is_helped,
     pointer: event.id,
     client_x: event.client_x,
     client_y: event.client_y,
@@ -31,6 +40,9 @@ pub fn follow(event: PointerEvent) {
   scale = F64(sea.width) / event.width
   x = F64(held.from.x) + (event.client_x - held.client_x) * scale
   y = F64(held.from.y) + (event.client_y - held.client_y) * scale
+
+  // If Start over came in the middle of the drag, this brings back a place from before it.
+  if held.was_helped { game.mark_as_helped() }
   game.move_buoy(held.buoy, Point.nearest(x, y))
 }
 

@@ -212,3 +212,14 @@ test "no buoy moves once the button is up, whatever interrupted its drag" {
     expect tab.attribute("Buoy B", "transform") == moored
   }
 }
+
+test "a drag that outlasts another tab's Start over brings the help back with its buoy" {
+  set_time_limit(120s)
+  (one, other) = (playing.open_solution(5), open_puzzle(5))
+  point(one, 169.0, 143.0)
+  one.pointer_down()
+  other.click("Start over")
+  expect not playing.says_helped(one)
+  point(one, 170.0, 143.0)
+  expect one.attribute("Buoy A", "transform") == "translate(170 143)" and playing.says_helped(one)
+}
