@@ -16,13 +16,15 @@ It's written in Stet, whose pages are experimental. It has been tried only in Ch
 - Pick any whale to see its arrivals lined up, and press **Listen** to hear them as you tune.
 - Press **Sing the call**. The puzzle is solved if the whale answers and nobody wakes. Changing a
   buoy on the way stops the call.
-- The water shows one beat. Under **All beats**, each spot glows as in its loudest beat.
+- The water shows one beat. Under **All beats**, each spot is as bright as in its loudest beat, and
+  the colors blend where another beat is over half as loud.
 - **Hint** has a written hint, a tip that starts from your own buoys (**Help me from here**), and a
   solution. Solve a puzzle without the last two to earn its star.
 - **How to play** lists the keys. The browser remembers your buoys, wins and stars, and all of its
   tabs share them.
 - **Undo** takes back a run of changes to one setting, and singing ends a run. It's cleared by a
   reload, by leaving the puzzle, or by another tab's change to the same puzzle.
+- **Keep** stores the buoys as they stand, and **Bring back** returns to them.
 
 ## The rules
 
@@ -47,7 +49,23 @@ It's written in Stet, whose pages are experimental. It has been tried only in Ch
   whose saved buoys can't all be read starts from its first buoys, and keeps its win. An unreadable
   win is dropped alone. If the last opened puzzle can't be read, puzzle 1 opens.
 - Where two notes share a beat, the called whale's plot of the whole call shows each one's own
-  loudness. A sleeper's shows their sum, since that's what wakes it.
+  loudness. A sleeper's shows their sum, since that's what wakes it. The close-up's "=" lane shows
+  the sum for both, and in such a beat only a sleeper's has a dashed line.
+
+### Kept buoys
+
+- **Bring back gives exactly the buoys that were last kept in that puzzle, and never another
+  puzzle's.**
+- **Keep never changes the buoys on the chart, and one Undo takes back a Bring back.**
+- Each puzzle has one kept set, which all tabs share. It lasts through reloads, other puzzles, Start
+  over and Bring back, until Keep replaces it.
+- Keep doesn't stop a call, and leaves Undo alone, so it doesn't end a run of changes either. Bring
+  back is a change to the buoys like any other.
+- The page says that the buoys are kept for as long as they're the kept ones. Bring back is disabled
+  then, and when nothing is kept.
+- A set that can't be read, that breaks its puzzle's limits or that has no buoys counts as nothing
+  kept.
+- A tab that has missed another's change keeps the buoys that it was showing, and then catches up.
 
 ### Tips
 
@@ -67,12 +85,15 @@ It's written in Stet, whose pages are experimental. It has been tried only in Ch
 
 ### Stars
 
-- **Buoys that a tip or a shown solution gave never earn a star,** through Undo, Redo, reloads, tabs
-  or damage.
+- **Buoys that a tip or a shown solution gave never earn a star,** through Undo, Redo, Bring back,
+  reloads, tabs or damage.
 - A puzzle is *helped* once a tip proposes a change or a solution is shown, even if that's declined
   or undone. It stays so, in every tab, until Start over. If Undo or Redo brings back buoys from
   before that Start over, it's helped again, until the next Start over. So it is if a drag that
   began before it goes on afterward.
+- A set that's kept while the puzzle is helped brings that help back with it, even after Start over.
+  So does one whose record of help is damaged. Neither Bring back nor undoing it clears any help, so
+  to earn a star with a set from before a tip, press Start over and then Bring back.
 - Clearing the help is a step of Undo, even if the buoys were the first ones already. Another tab's
   tip leaves Undo alone, and its Start over clears it.
 - Singing a solution while the puzzle isn't helped earns its star. A helped win is still a win, and
@@ -87,8 +108,8 @@ It's written in Stet, whose pages are experimental. It has been tried only in Ch
   distance, and whales cast no shadows.
 - The water's glow is an approximation by steady waves, and judges nothing. The patch under a whale
   can be off by about 20, even with no cliff.
-- Undo isn't saved, so buoys that Start over or a shown solution replaced are gone once it's
-  cleared.
+- Undo isn't saved, so buoys that Start over, Bring back or a shown solution replaced are gone once
+  it's cleared. Nothing brings back a kept set that Keep has replaced.
 - An open-sea puzzle's number always gives the same puzzle. **Open sea** goes on to the next that
   isn't solved, and there's no list of the solved ones.
 - Text that isn't a logbook at all starts afresh. That's anything but a JSON object, so it includes
@@ -101,7 +122,7 @@ It's written in Stet, whose pages are experimental. It has been tried only in Ch
   1.2 s with the processor slowed fourfold. It hasn't been tried on a real phone.
 - Copying a solution or a tip by hand, after Start over, can't be caught.
 - A tab that still runs a version from before there were stars drops them when it saves. The wins
-  stay, and all saved buoys then count as helped.
+  stay, and all saved buoys then count as helped. One from before Keep drops the kept sets.
 - A browser has no lock on its storage, so of two saves within a few milliseconds, one may be lost.
 
 ### Proved, and where each proof stops
