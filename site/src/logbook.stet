@@ -4,6 +4,10 @@ import storage
 import ./rules/choir { Buoy }
 import ./rules/hearing { Hearing }
 
+// Buoys are kept together with whether they had help, so Start over can't part them from it.
+pub data Kept { buoys: List<Buoy>, is_helped: Bool }
+pub Kept is Json
+
 // Puzzles are known by their numbers.
 data Logbook {
   last_opened: Int = 1,
@@ -11,6 +15,7 @@ data Logbook {
   buoys: Map<Int, List<Buoy>> = Map(),
   helped: Map<Int, Bool> = Map(),
   starred: List<Int> = [],
+  kept: Map<Int, Kept> = Map(),
 }
 
 Logbook is Json
@@ -42,6 +47,21 @@ fn Logbook.note_buoys(edit self, number: Int, buoys: [Buoy], is_helped: Bool) {
 
   @buoys[number] = buoys
   @helped[number] = is_helped
+}
+
+// `was_helped` is the keeper's own record, which the logbook's may be ahead of or behind.
+fn Logbook.note_kept(edit self, number: Int, buoys: [Buoy], was_helped: Bool) {
+  claim @kept.get(number) is some(set)
+    and set.buoys == buoys
+    and set.is_helped == (was_helped or old @is_helped(number))
+
+  // No puzzle's own buoys, help, win or star changes, and nor does another puzzle's kept set.
+  claim identical(self, Logbook { ..old self, kept: @kept })
+  claim every other: Int {
+    other == number or @kept.get(other) == (old @kept).get(other)
+  }
+
+  @kept[number] = Kept { buoys, is_helped: was_helped or @is_helped(number) }
 }
 
 // Says whether the call earns a star. `was_helped` is the singer's own record, since the logbook
@@ -80,6 +100,8 @@ data Wins is Json { solved: List<RawJson> }
 data Moorings is Json { buoys: List<RawJson> }
 data Help is Json { helped: List<RawJson> }
 data Stars is Json { starred: List<RawJson> }
+data KeptSets is Json { kept: List<RawJson> }
+data KeptBuoys is Json { buoys: List<Buoy> }
 
 // Returns none if no part can be read.
 fn salvage(text: Str) -> Logbook? {
@@ -88,7 +110,13 @@ fn salvage(text: Str) -> Logbook? {
   moorings = json.try_decode<Moorings>(text)
   help = json.try_decode<Help>(text)
   stars = json.try_decode<Stars>(text)
-  if opening is none and wins is none and moorings is none and help is none and stars is none {
+  sets = json.try_decode<KeptSets>(text)
+  if opening is none
+      and wins is none
+      and moorings is none
+      and help is none
+      and stars is none
+      and sets is none {
     return none
   }
 
@@ -109,7 +137,20 @@ fn salvage(text: Str) -> Logbook? {
     }
   }
 
+  if sets is some(part) {
+    for (number, set) in part.kept.filter_map(entry => read_kept(entry.text())) {
+      if not book.kept.has(number) { book.kept[number] = set }
+    }
+  }
+
   book
+}
+
+// A set whose record of help can't be read counts as helped.
+fn read_kept(entry: Str) -> (Int, Kept)? {
+  if json.try_decode<(Int, Kept)>(entry) is some(whole) { return whole }
+  (number, set) = try json.try_decode<(Int, KeptBuoys)>(entry)
+  (number, Kept { buoys: set.buoys, is_helped: true })
 }
 
 fn readable<T: Json + Owned>(entries: [RawJson]) -> List<T> {
@@ -131,10 +172,16 @@ pub fn buoys_in(number: Int) -> List<Buoy>? { @saved.value.buoys.get(number) }
 
 pub fn is_helped(number: Int) -> Bool { @saved.value.is_helped(number) }
 
+pub fn kept_in(number: Int) -> Kept? { @saved.value.kept.get(number) }
+
 pub fn record_opening(number: Int) { @saved.change(it => it.note_opening(number)) }
 
 pub fn record_buoys(number: Int, buoys: [Buoy], is_helped: Bool) {
   @saved.change(it => it.note_buoys(number, buoys, is_helped))
+}
+
+pub fn record_kept(number: Int, buoys: [Buoy], was_helped: Bool) {
+  @saved.change(it => it.note_kept(number, buoys, was_helped))
 }
 
 // Says whether the call earns a star.

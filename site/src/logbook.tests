@@ -255,19 +255,30 @@ fn bad_buoy(setting: Setting, bad: BadValue) -> Text {
   good.replace("\"{setting.name}\":1", "\"{setting.name}\":{value}")
 }
 
-fn written_entry(number: Int, buoys: [Buoy], damage: Damage?) -> Text {
+// `around` writes whatever holds the list of buoys.
+fn written_entry(number: Int, buoys: [Buoy], damage: Damage?, around: fn(Str) -> Text) -> Text {
   var items = buoys.map(buoy => json.encode(buoy))
   match damage {
     none => {}
     some(:entry(rubbish)) => return rubbish.text
-    some(:number(rubbish)) => return listed([rubbish.text, listed(items)])
-    some(:list(rubbish)) => return listed(["{number}", rubbish.text])
+    some(:number(rubbish)) => return listed([rubbish.text, around(listed(items))])
+    some(:list(rubbish)) => return listed(["{number}", around(rubbish.text)])
     some(:buoy(place, rubbish)) => items.insert(Int(place) % (items.size + 1), rubbish.text)
     some(:setting(place, setting, bad)) =>
       items.insert(Int(place) % (items.size + 1), bad_buoy(setting, bad))
   }
 
-  listed(["{number}", listed(items)])
+  listed(["{number}", around(listed(items))])
+}
+
+fn written_set(number: Int, set: Kept, damage: Damage?, help_damage: Rubbish?) -> Text {
+  help = written(set.is_helped, help_damage)
+  written_entry(
+    number,
+    set.buoys,
+    damage,
+    list => `{"buoys":` + list + `,"is_helped":` + help + `}`,
+  )
 }
 
 type HelpDamage = entry(Rubbish) | number(Rubbish) | answer(Rubbish)
@@ -294,6 +305,8 @@ test "whatever is damaged, just the sound parts of a logbook are read, and saved
   all_help: Rubbish?,
   stars: List<(Int, Rubbish?)>,
   all_stars: Rubbish?,
+  sets: Map<Int, (Kept, Damage?, Rubbish?)>,
+  all_sets: Rubbish?,
 ) {
   var sound = Logbook {}
   if last_opened.1 is none { sound.last_opened = last_opened.0 }
@@ -313,16 +326,27 @@ test "whatever is damaged, just the sound parts of a logbook are read, and saved
     if damage is none and all_stars is none { sound.starred.push(number) }
   }
 
+  for number, (set, damage, help_damage) in sets {
+    if damage is none and all_sets is none {
+      sound.kept[number] = Kept { ..set, is_helped: set.is_helped or help_damage is not none }
+    }
+  }
+
   text = `{"last_opened":`
     + written(last_opened.0, last_opened.1)
     + `,"solved":`
     + listed(wins.map(win => written(win.0, win.1)), damage: all_wins)
     + `,"buoys":`
-    + listed(entries.map((number, it) => written_entry(number, it.0, it.1)), damage: all_entries)
+    + listed(
+      entries.map((number, it) => written_entry(number, it.0, it.1, list => list)),
+      damage: all_entries,
+    )
     + `,"helped":`
     + listed(help.map((number, it) => written_help(number, it.0, it.1)), damage: all_help)
     + `,"starred":`
     + listed(stars.map(star => written(star.0, star.1)), damage: all_stars)
+    + `,"kept":`
+    + listed(sets.map((number, it) => written_set(number, it.0, it.1, it.2)), damage: all_sets)
     + `}`
   expect (read_logbook(text) else Logbook {}) == sound
   expect read_logbook(json.encode(sound)) == sound
@@ -335,6 +359,8 @@ test "a repeated puzzle or name, or deep nesting, costs no win" {
     `"buoys":[],"buoys":[]`,
     `"buoys":` + deep,
     `"last_opened":` + deep,
+    `"kept":[],"kept":[]`,
+    `"kept":` + deep,
   )
   expect read_logbook(`{"solved":[1,2],` + rest + `}`)?.solved == [1, 2]
 }
@@ -368,4 +394,17 @@ test "saved buoys count as helped unless their record of help is sound, and says
 
 test "a helped puzzle stays helped when its buoys are damaged" {
   expect read_logbook(`{"buoys":[[2,[0]]],"helped":[[2,true]]}`)?.is_helped(2) == true
+}
+
+test "an older logbook has nothing kept" {
+  book = read_logbook(`{"last_opened":2,"solved":[1],"buoys":[[2,[]]],"helped":[],"starred":[1]}`)
+    else panic("it's a logbook")
+  expect book.kept.is_empty() and book.starred == [1]
+}
+
+test "a kept set counts as helped if its record of help is missing or repeated" {
+  record = each("", `,"is_helped":true,"is_helped":false`, `,"is_helped":false,"is_helped":true`)
+  book = read_logbook(`{"kept":[[2,{"buoys":[{"at":{"x":1,"y":2}}]` + record + `}]]}`)
+    else panic("it's a logbook")
+  expect book.kept.get(2) == Kept { buoys: [Buoy { at: sea.Point(1, 2) }], is_helped: true }
 }
