@@ -1,7 +1,7 @@
 import random
 import test_tabs { BrowserTab, css, wait }
 import ./playing {
-  SilentSpeaker, ask_for_tip, open_moored, open_puzzle, readings, says_helped, sing_for_prize,
+  SilentSpeaker, ask_for_tip, buoys_shown, open_moored, open_puzzle, readings, says_helped, sing_for_prize,
   starred, tip_words,
 }
 import ./rules/choir { Buoy }
@@ -57,14 +57,6 @@ test "buoys that solve the puzzle are only told to sing, which is no help" {
   expect tip_words(tab) == ["Your buoys already solve it. Sing the call!"]
   expect not tab.is_visible("Do it") and not says_helped(tab)
   expect sing_for_prize(tab) == "That earns a star!"
-}
-
-// Each buoy's place and settings, as the page shows them.
-fn buoys_shown(tab: BrowserTab) -> List<Text> {
-  List.filled_by(tab.count(css(".buoy")), i => {
-    place = tab.attribute(css(".buoy.buoy-{i}"), "transform") else ""
-    "{place} {tab.texts(css(".settings.buoy-{i} .reading")).join(" ")}"
-  })
 }
 
 fn changed_between(before: [Text], after: [Text]) -> List<Int> {

@@ -1,7 +1,7 @@
 // The puzzle that's open, and what the player has done with it.
 import extra/undo
-import ./logbook
-import ./rules/choir { Buoy, Choir }
+import ./logbook { Kept }
+import ./rules/choir { Buoy, Choir, Limits }
 import ./rules/open_sea
 import ./rules/sea { Direction, Point }
 import ./rules/voyage
@@ -24,9 +24,42 @@ fn Attempt.is_a_step_from(self, before: Attempt) -> Bool {
   @singers != before.singers or (before.is_helped and not @is_helped)
 }
 
+// Returns none if the set breaks the limits, or is empty, since the last buoy can't be hauled in.
+fn Attempt.from_kept(set: Kept, limits: Limits) -> Attempt? {
+  claim (result is not none) == (set.buoys.size > 0 and limits.allow(set.buoys))
+  claim if result is some(it) {
+    it.singers.buoys == set.buoys and it.singers.limits == limits and it.is_helped == set.is_helped
+  }
+
+  if set.buoys.is_empty() { return none }
+  Attempt { singers: try Choir.of(limits, set.buoys), is_helped: set.is_helped }
+}
+
+fn Attempt.go_back_to(edit self, kept: Attempt) {
+  claim @singers == kept.singers
+
+  // Buoys that had help come back with it, and only Start over clears any.
+  claim @is_helped == (old @is_helped or (kept.is_helped and kept.singers != old @singers))
+
+  // Whatever it changes, it's a step for Undo to take back.
+  claim self == old self or @is_a_step_from(old self)
+
+  if kept.singers == @singers { return }
+  self = Attempt { ..kept, is_helped: kept.is_helped or @is_helped }
+}
+
 var attempt = remembered_attempt()
 pub live singers = @attempt.singers
 pub live is_helped = @attempt.is_helped
+
+live kept: Attempt? = if logbook.kept_in(@number) is some(set) {
+  Attempt.from_kept(set, @puzzle.limits)
+} else {
+  none
+}
+
+pub live is_kept = @kept?.singers == @singers
+pub live can_bring_back = @kept is not none and not @is_kept
 
 pub live hearings = @puzzle.scene.hearings(@singers)
 
@@ -134,6 +167,15 @@ pub fn haul_in() { change(none, (edit it) => it.singers.haul_in()) }
 
 pub fn start_over() {
   change(none, (edit it) => it = Attempt { singers: @puzzle.starting_choir(), is_helped: false })
+}
+
+// It doesn't catch up first, or it could keep buoys that the player has never seen.
+pub fn keep() { logbook.record_kept(@number, @singers.buoys, @is_helped) }
+
+pub fn bring_back() {
+  change(none, (edit it) => {
+    if @kept is some(set) { it.go_back_to(set) }
+  })
 }
 
 pub fn show_solution() { take_help(@puzzle.solving_choir()) }

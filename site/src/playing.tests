@@ -67,6 +67,14 @@ pub fn point(tab: BrowserTab, x: F64, y: F64) { tab.point_at(css("#chart"), x, y
 
 pub fn readings(tab: BrowserTab) -> List<Text> { tab.texts(css(".reading")) }
 
+// Each buoy's place and settings, as the page shows them.
+pub fn buoys_shown(tab: BrowserTab) -> List<Text> {
+  List.filled_by(tab.count(css(".buoy")), i => {
+    place = tab.attribute(css(".buoy.buoy-{i}"), "transform") else ""
+    "{place} {tab.texts(css(".settings.buoy-{i} .reading")).join(" ")}"
+  })
+}
+
 // It makes no sound. A test reads what it was asked to play from `Speaker.play.calls`.
 pub data SilentSpeaker {}
 

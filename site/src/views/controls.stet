@@ -1,4 +1,4 @@
-// The sliders for each buoy, and the buttons that moor and haul them in.
+// The sliders for each buoy, and the buttons that moor, haul in and keep them.
 import icons { Icon }
 import ../dragging
 import ../game
@@ -50,6 +50,7 @@ pub view Controls() {
         <Icon name={icons.rotate_ccw}/>
       </button>
     </div>
+    <Keeping/>
     <p id="helped" role="status">
       if game.is_helped {
         "You've had help here, so a win won't earn a star. To clear that, press Start over "
@@ -57,6 +58,31 @@ pub view Controls() {
       }
     </p>
   </section>
+}
+
+view Keeping() {
+  var presses = 0
+
+  fn keep() {
+    game.keep()
+    @presses += 1
+  }
+
+  <div class="tools">
+    <p id="kept" role="status">
+      // A new key makes a screen reader say it at every press, though the words are the same.
+      if game.is_kept { <span key={@presses}>"These buoys are kept."</span> }
+    </p>
+    <button class="small ghost end" on.click={keep()}><Icon name={icons.bookmark}/>"Keep"</button>
+    <button
+      class="small ghost"
+      class.locked={dragging.is_holding}
+      disabled={not game.can_bring_back}
+      on.click={game.bring_back()}
+    >
+      <Icon name={icons.archive_restore}/>"Bring back"
+    </button>
+  </div>
 }
 
 view BuoySettings(index: Int, buoy: Buoy) {

@@ -1,0 +1,187 @@
+import test_tabs { BrowserTab, css, wait }
+import ../playing {
+  SilentSpeaker, buoys_shown, open_logbook, open_puzzle, point, readings, sing, sing_for_prize,
+}
+import ../speaker { Speaker }
+
+with test_tabs, Speaker = SilentSpeaker {}
+
+fn open_slowly(number: Int) -> BrowserTab {
+  tab = open_puzzle(number)
+  tab.set_frame_rate(1)
+  tab
+}
+
+fn says_kept(tab: BrowserTab) -> Bool {
+  tab.texts(css("#kept[role=status]")) == ["These buoys are kept."]
+}
+
+fn figures(tab: BrowserTab) -> List<Text> {
+  tab.texts(css(".figures")).map(it => Text(it.cut(',').0))
+}
+
+test "Bring back returns to the kept buoys, as one step of Undo, and they stay kept" {
+  set_time_limit(120s)
+  tab = open_slowly(1)
+  expect tab.is_disabled("Bring back") and not says_kept(tab)
+  tab.type("Delay of B", "30")
+  tab.click("Keep")
+  expect says_kept(tab) and tab.is_disabled("Bring back")
+  tab.type("Delay of B", "60")
+  tab.type("Volume of A", "50")
+  for _ in 0..2 {
+    expect readings(tab) == ["0.00 ms", "50%", "3.00 ms", "100%"] and not says_kept(tab)
+    expect figures(tab) == ["Faintest note 35", "Hears 75"]
+    tab.click("Bring back")
+    expect readings(tab) == ["0.00 ms", "100%", "1.50 ms", "100%"]
+    expect figures(tab) == ["Faintest note 66", "Hears 68"] and tab.is_disabled("Bring back")
+    tab.click("Undo")
+  }
+}
+
+test "a kept set has the number of buoys, and each one's place, delay, volume and rest" {
+  set_time_limit(120s)
+  tab = open_slowly(8)
+  tab.type("Delay of B", "20")
+  tab.type("Volume of B", "70")
+  tab.type("Rest of B", "2")
+  tab.click("Keep")
+  tab.click("Haul in B")
+  point(tab, 570.0, 215.0)
+  tab.pointer_down()
+  point(tab, 620.0, 240.0)
+  tab.pointer_up()
+  expect buoys_shown(tab) == ["translate(620 240) 0.00 ms 100% 0 beats"]
+
+  kept: List<Text> = [
+    "translate(570 215) 0.00 ms 100% 0 beats",
+    "translate(600 285) 1.00 ms 70% 2 beats",
+  ]
+  tab.click("Bring back")
+  expect buoys_shown(tab) == kept and figures(tab) == ["Faintest note 31", "Hears 65"]
+  for control in ["Moor C", "Moor D", "Bring back"] { tab.click(control) }
+  expect buoys_shown(tab) == kept
+}
+
+test "a kept set outlasts Start over and a reload, in its own puzzle, and can earn a star" {
+  set_time_limit(120s)
+  tab = open_slowly(1)
+  tab.type("Delay of B", "41")
+  tab.click("Keep")
+  tab.click("Start over")
+  for elsewhere in ["Puzzle 2", "Open sea"] {
+    tab.click(elsewhere)
+    expect tab.is_disabled("Bring back") and not says_kept(tab)
+  }
+
+  // The open sea has its own.
+  tab.click("Keep")
+  tab.click("Delay of A, more")
+  tab.click("Bring back")
+  expect readings(tab)[0] == "0.00 ms"
+
+  tab.click("Puzzle 1")
+  tab.reload()
+  expect readings(tab)[2] == "0.80 ms"
+  tab.click("Bring back")
+  wait(5s)
+  expect figures(tab) == ["Faintest note 91", "Hears 2"] and tab.count(css(".solved")) == 0
+  expect sing_for_prize(tab) == "That earns a star!"
+}
+
+test "tabs share one kept set, and the last to keep replaces it" {
+  set_time_limit(120s)
+  (one, other) = (open_slowly(1), open_slowly(1))
+  one.type("Delay of B", "30")
+  one.click("Keep")
+  other.type("Delay of B", "60")
+  other.click("Keep")
+  one.type("Delay of B", "0")
+  one.click("Bring back")
+  for tab in [one, other] { expect readings(tab)[2] == "3.00 ms" }
+}
+
+test "Bring back stops a call, and Keep neither stops one nor is a step of Undo" {
+  set_time_limit(120s)
+  sung_for = each(500ms, 1700ms)
+  tab = open_slowly(1)
+  tab.click("Keep")
+  expect tab.is_disabled("Undo")
+  tab.type("Delay of B", "41")
+  tab.click("Sing the call")
+  wait(sung_for)
+  tab.click("Bring back")
+  expect not tab.is_visible("Stop") and readings(tab)[2] == "0.80 ms"
+  wait(5s)
+  expect tab.count(css(".solved")) == 0
+
+  tab.click("Undo")
+  tab.click("Sing the call")
+  wait(sung_for)
+  tab.click("Keep")
+  expect tab.is_visible("Stop")
+  wait(5s)
+  expect tab.texts(css(".solved")) == ["1"]
+  tab.click("Undo")
+  expect readings(tab)[2] == "0.80 ms"
+  tab.click("Bring back")
+  expect readings(tab)[2] == "2.05 ms"
+}
+
+test "a damaged kept set counts as nothing kept, and costs neither the win nor the buoys" {
+  set_time_limit(120s)
+  tab = open_slowly(1)
+  tab.type("Delay of B", "41")
+  _ = sing(tab)
+  tab.click("Keep")
+  tab.type("Delay of B", "30")
+  expect not tab.is_disabled("Bring back")
+  saved = tab.stored(:local, "logbook") else panic("it was saved")
+  tab.store(:local, "logbook", saved.replace(`"delay":41,"volume":100`, `"delay":41,"volume":101`))
+  tab.reload()
+  expect tab.is_disabled("Bring back") and tab.texts(css(".solved")) == ["1"]
+  expect readings(tab)[2] == "1.50 ms"
+}
+
+test "a kept set comes back only if it has buoys, and its puzzle allows them" {
+  set_time_limit(120s)
+  (x, rests, count, is_allowed) = each(
+    (130, 0, 2, true),
+    (590, 0, 2, false),
+    (130, 1, 2, false),
+    (130, 0, 3, false),
+    (130, 0, 0, false),
+  )
+  buoy = `{"at":{"x":` + "{x}" + `,"y":180},"delay":0,"volume":9,"rests":` + "{rests}" + `}`
+  buoys = List.filled(count, buoy).join(",")
+  tab = open_logbook(`{"kept":[[1,{"buoys":[` + buoys + `],"is_helped":false}]]}`)
+  expect tab.is_disabled("Bring back") == not is_allowed
+}
+
+test "the keys still undo a Bring back, though its button had the focus and is now disabled" {
+  set_time_limit(120s)
+  tab = open_slowly(1)
+  tab.click("Keep")
+  tab.type("Delay of B", "30")
+  tab.press_in("Bring back", "enter")
+  wait(2s)
+  expect readings(tab)[2] == "0.80 ms"
+  tab.press("ctrl+z")
+  expect readings(tab)[2] == "1.50 ms"
+}
+
+test "Keep and Bring back fit under Undo, and stay put when the buoys are kept" {
+  set_time_limit(120s)
+  tab = open_slowly(8)
+  for width in [320, 390, 1366] {
+    tab.resize(width, 1400)
+    tab.click("Delay of A, more")
+    before = tab.bounding_box("Keep")
+    tab.click("Keep")
+    expect says_kept(tab) and not tab.overflows_horizontally(css("html"))
+    (keep, bring_back) = (tab.bounding_box("Keep"), tab.bounding_box("Bring back"))
+    expect keep == before and bring_back.x + bring_back.width <= F64(width)
+    expect not keep.overlaps(bring_back) and not keep.overlaps(tab.bounding_box(css("#kept")))
+    expect 0.0 < keep.y - tab.bounding_box("Undo").y < 50.0
+  }
+}
