@@ -1,6 +1,8 @@
+import random
 import test_tabs { BrowserTab, css, wait }
 import ../playing {
-  SilentSpeaker, buoys_shown, open_logbook, open_puzzle, point, readings, sing, sing_for_prize,
+  SilentSpeaker, ask_for_solution, ask_for_tip, says_helped, starred, tip_words, buoys_shown,
+  open_logbook, open_puzzle, point, readings, sing, sing_for_prize,
 }
 import ../speaker { Speaker }
 
@@ -184,4 +186,156 @@ test "Keep and Bring back fit under Undo, and stay put when the buoys are kept" 
     expect not keep.overlaps(bring_back) and not keep.overlaps(tab.bounding_box(css("#kept")))
     expect 0.0 < keep.y - tab.bounding_box("Undo").y < 50.0
   }
+}
+
+test "given buoys that were kept earn no star after Start over, whatever becomes of their record" {
+  set_time_limit(120s)
+  (is_a_tip, record) = each((true, "true"), (false, "true"), (false, "0"))
+  tab = open_slowly(1)
+  if is_a_tip {
+    ask_for_tip(tab)
+    tab.click("Do it")
+  } else {
+    ask_for_solution(tab)
+  }
+
+  tab.click("Keep")
+  tab.click("Start over")
+  saved = tab.stored(:local, "logbook") else panic("it was saved")
+  expect saved.contains(`"is_helped":true`)
+  tab.store(:local, "logbook", saved.replace(`"is_helped":true`, `"is_helped":` + record))
+  tab.reload()
+  expect not says_helped(tab)
+  tab.click("Bring back")
+  expect sing_for_prize(tab) == "A helped win, with no star." and starred(tab) == []
+  tab.click("Undo")
+  expect readings(tab) == ["0.00 ms", "100%", "0.80 ms", "100%"] and says_helped(tab)
+}
+
+test "Bring back withdraws a tip and leaves its help, but the player's own set outlasts that" {
+  set_time_limit(120s)
+  tab = open_slowly(1)
+  tab.type("Delay of B", "41")
+  tab.click("Keep")
+  tab.type("Delay of B", "30")
+  ask_for_tip(tab)
+  expect tab.is_visible("Do it")
+  tab.click("Bring back")
+  expect tip_words(tab) == [] and sing_for_prize(tab) == "A helped win, with no star."
+  tab.click("Start over")
+  tab.click("Bring back")
+  expect sing_for_prize(tab) == "That earns a star!"
+}
+
+test "Keep leaves a tip on offer, and a run of changes as one step of Undo" {
+  set_time_limit(120s)
+  tab = open_slowly(1)
+  for control in ["Delay of A, more", "Keep", "Delay of A, more"] { tab.click(control) }
+  ask_for_tip(tab)
+  tab.click("Keep")
+  expect tab.is_visible("Do it")
+  tab.click("Undo")
+  expect readings(tab)[0] == "0.00 ms" and tab.is_disabled("Undo")
+}
+
+test "a tab that has missed another's work keeps what it shows, and brings back the latest set" {
+  set_time_limit(120s)
+  tab = open_slowly(1)
+  tab.type("Delay of B", "60")
+  tab.click("Keep")
+  tab.type("Delay of B", "70")
+  elsewhere = tab.stored(:local, "logbook")
+  tab.click("Start over")
+  tab.click("Keep")
+  tab.type("Delay of B", "30")
+  tab.store(:local, "logbook", elsewhere, is_heard: false)
+  keeps = each(false, true)
+  if keeps { tab.click("Keep") }
+  tab.click("Bring back")
+  expect readings(tab)[2] == if keeps { "1.50 ms" } else { "3.00 ms" }
+  tab.click("Undo")
+  expect readings(tab)[2] == "3.50 ms"
+}
+
+test "Keep and Bring back go on working when nothing can be saved, and the page says so" {
+  set_time_limit(120s)
+  tab = open_slowly(1)
+  tab.set_storage_full(true)
+  tab.click("Keep")
+  expect tab.has_text(test_tabs.role(:alert), "couldn't be saved")
+  tab.type("Delay of B", "30")
+  tab.click("Bring back")
+  expect readings(tab)[2] == "0.80 ms"
+}
+
+test "a finger can't bring buoys back while one is held" {
+  set_time_limit(120s)
+  tab = open_slowly(1)
+  tab.click("Keep")
+  point(tab, 130.0, 208.0)
+  tab.pointer_down()
+  point(tab, 120.0, 204.0)
+  (button, desk) = (tab.bounding_box("Bring back"), tab.bounding_box(css(".desk")))
+  for is_held in [true, false] {
+    tab.finger_down(css(".desk"), button.x - desk.x + 20.0, button.y - desk.y + 10.0)
+    tab.finger_up()
+    expect tab.attribute("Buoy B", "transform")
+      == if is_held { "translate(120 204)" } else { "translate(130 208)" }
+    if is_held { tab.pointer_up() }
+
+    // A tap that came at once would be ignored as a double press.
+    wait(1s)
+  }
+}
+
+type Move = tune | solution | keep | bring_back | start_over | other_puzzle | reload
+
+test "whatever two tabs do, each puzzle brings back the buoys last kept in it, and their help" {
+  set_time_limit(240s)
+  var rng = random.new(each(1, 2))
+  tabs = [open_slowly(1), open_slowly(1)]
+  moves = Move.all[..] + [Move.tune, Move.keep, Move.bring_back, Move.bring_back, Move.start_over]
+  var puzzles = [1, 1], returns = 0
+  var kept = Map<Int, (List<Text>, Bool)>()
+  for turn in 0..80 {
+    who = rng.below(2)
+    (tab, puzzle) = (tabs[who], puzzles[who])
+    (before, was_helped) = (buoys_shown(tab), says_helped(tab))
+    match moves[rng.below(moves.size)] {
+      :tune => tab.type("Volume of A", "{turn}")
+      :solution => ask_for_solution(tab)
+      :start_over => tab.click("Start over")
+      :keep => {
+        tab.click("Keep")
+        kept[puzzle] = (before, was_helped)
+        expect buoys_shown(tab) == before and says_helped(tab) == was_helped
+      }
+      :bring_back => {
+        (buoys, had_help) = kept.get(puzzle) else continue
+        if buoys == before { continue }
+        tab.click("Bring back")
+        expect buoys_shown(tab) == buoys and says_helped(tab) == (was_helped or had_help)
+        tab.click("Undo")
+        expect buoys_shown(tab) == before
+        tab.click("Redo")
+        returns += 1
+      }
+      :other_puzzle => {
+        puzzles[who] = if puzzle == 1 { 2 } else { 1 }
+        tab.click("Puzzle {puzzles[who]}")
+      }
+      :reload => {
+        tab.reload()
+        tab.click("Puzzle {puzzle}")
+      }
+    }
+
+    for i, it in tabs {
+      is_kept = kept.get(puzzles[i]) is some(set) and set.0 == buoys_shown(it)
+      expect says_kept(it) == is_kept
+      expect it.is_disabled("Bring back") == (is_kept or not kept.has(puzzles[i]))
+    }
+  }
+
+  expect returns > 1
 }
