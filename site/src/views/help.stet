@@ -29,6 +29,11 @@ pub view HowToPlay() {
         </li>
       </ol>
       <p>
+        <b>"Trying an idea. "</b>
+        "Press Keep to store your buoys as they stand, and Bring back to return to them, even on "
+        "another visit. Each puzzle keeps one set. If you'd had help, that comes back with it."
+      </p>
+      <p>
         <b>"Tips. "</b>
         "Stuck? Press Hint, and then Help me from here. A tip starts from your own buoys, and "
         "changes just one. The figures can get worse on the way, but six tips at most solve any "

@@ -8,6 +8,7 @@ test "the help opens and closes" {
   tab.click("How to play")
   expect tab.is_visible("Go to the next whale")
   expect tab.has_text(css("dialog"), "Help me from here") and tab.has_text(css("dialog"), "star")
+  expect tab.has_text(css("dialog"), "Press Keep") and tab.has_text(css("dialog"), "Bring back")
   tab.click("Dive in")
   expect not tab.is_visible("Go to the next whale")
 }
