@@ -121,6 +121,11 @@ pub fn Hearing.notes_sung_in(self, beat: Int) -> List<HeardNote> {
   )
 }
 
+// A waiting whale judges each note by itself, so their sum could cross its line though none counts.
+pub fn Hearing.tells_notes_apart_in(self, beat: Int) -> Bool {
+  @whale.role is :waiting(_) and @notes_sung_in(beat).size > 1
+}
+
 pub fn is_solved(hearings: [Hearing]) -> Bool {
   // It's solved exactly when every waiting whale answers, and nobody wakes.
   claim result == every heard in hearings {

@@ -37,7 +37,7 @@ view Beat(heard: Hearing, beat: Int) {
       preserveAspectRatio="none"
       aria-hidden="true"
     >
-      if notes.size > 1 and heard.whale.role is :waiting(_) {
+      if heard.tells_notes_apart_in(beat) {
         <NoteBars notes={notes}/>
       } else {
         <polygon points={traces.outline(samples)}/>
@@ -58,7 +58,6 @@ view Beat(heard: Hearing, beat: Int) {
   </button>
 }
 
-// A waiting whale judges each note by itself, so their sum could cross its line though none counts.
 view NoteBars(notes: [HeardNote]) {
   share = beat_ticks / notes.size
 

@@ -33,8 +33,10 @@ pub view Lanes(heard: Hearing) {
       close_up={close_up}
       reach={traces.reach(heard)}
     >
-      for y in [threshold, -threshold] {
-        <path class="threshold" d="M{close_up.first_lag} {y}H{close_up.last_lag}"/>
+      if not heard.tells_notes_apart_in(close_up.beat) {
+        for y in [threshold, -threshold] {
+          <path class="threshold" d="M{close_up.first_lag} {y}H{close_up.last_lag}"/>
+        }
       }
       <polyline points={close_up.trace(tick => heard.samples[tick])}/>
     </Lane>

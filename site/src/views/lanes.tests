@@ -55,3 +55,14 @@ test "a sleeper's plots have its own limit, and each beat's own peak" {
   expect tab.attribute(css("#beat-1 .threshold"), "d") == "M0 20H12000M0 -20H12000"
   expect tab.attribute(css(".sum .threshold:first-of-type"), "d") == "M162 20H522"
 }
+
+test "where two notes share a beat, Cleo's lane has their sum but no line, and Bram's has both" {
+  set_time_limit(120s)
+  tab = open_puzzle(8)
+  tab.type("Rest of B", "1")
+  for (whale, beat, lines) in [("Cleo", 1, 2), ("Cleo", 2, 0), ("Bram", 2, 2), ("Bram", 1, 2)] {
+    tab.click(css("[role=tab] strong", text: whale))
+    tab.click(css("#beat-{beat}"))
+    expect tab.count(css(".sum .threshold")) == lines and tab.count(css(".sum polyline")) == 1
+  }
+}
