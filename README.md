@@ -17,7 +17,7 @@ It's written in Stet, whose pages are experimental. It has been tried only in Ch
 - Press **Sing the call**. The puzzle is solved if the whale answers and nobody wakes. Changing a
   buoy on the way stops the call.
 - The water shows one beat. Under **All beats**, each spot is as bright as in its loudest beat, and
-  the colors blend where another beat is over half as loud.
+  the colors blend where another beat is over a quarter as loud.
 - **Hint** has a written hint, a tip that starts from your own buoys (**Help me from here**), and a
   solution. Solve a puzzle without the last two to earn its star.
 - **How to play** lists the keys. The browser remembers your buoys, wins and stars, and all of its

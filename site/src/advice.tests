@@ -1,8 +1,8 @@
 import random
 import test_tabs { BrowserTab, css, wait }
 import ./playing {
-  SilentSpeaker, ask_for_tip, buoys_shown, open_moored, open_puzzle, readings, says_helped, sing_for_prize,
-  starred, tip_words,
+  SilentSpeaker, ask_for_tip, buoys_shown, open_moored, open_puzzle, readings, says_helped,
+  sing_for_prize, starred, tip_words,
 }
 import ./rules/choir { Buoy }
 import ./rules/sea { Point }

@@ -11,14 +11,20 @@ pub const columns = sea.width / cell_size
 pub const rows = sea.height / cell_size
 
 // One note's wave in each cell, row by row, as a part that's in step and one that's a quarter late.
-pub data Layer { note: Note, cosines: List<F64>, sines: List<F64> }
+// `shares` says how much of its light shows there, from 0 to 1.
+pub data Layer { note: Note, cosines: List<F64>, sines: List<F64>, shares: List<F64> }
 
 pub fn Layer.loudness(self, cell: Int) -> F64 {
   (@cosines[cell] * @cosines[cell] + @sines[cell] * @sines[cell]).sqrt()
 }
 
 fn Layer.silent(note: Note) -> Layer {
-  Layer { note, cosines: List.filled(columns * rows, 0.0), sines: List.filled(columns * rows, 0.0) }
+  Layer {
+    note,
+    cosines: List.filled(columns * rows, 0.0),
+    sines: List.filled(columns * rows, 0.0),
+    shares: List.filled(columns * rows, 1.0),
+  }
 }
 
 // A layer for each note that's sung in the beat. Waves that take over `age` ticks aren't there yet.
@@ -38,26 +44,44 @@ pub fn layers(scene: Scene, buoys: [Buoy], beat: Int, age: Int = song.beat_ticks
   found
 }
 
-// Layers in which each cell is as it is in its loudest beat. Notes that share a beat add up, as
-// they do for a sleeper.
-pub fn loudest_layers(scene: Scene, buoys: [Buoy], beats: Size) -> List<Layer> {
-  by_beat = List.filled_by(beats, beat => layers(scene, buoys, beat))
-  var found = Note.all.map(note => Layer.silent(note))
+// Every beat's layers, blended so that each cell is as loud as in its loudest beat. Notes that
+// share a beat add up, as they do for a sleeper.
+pub fn blended_layers(scene: Scene, buoys: [Buoy], beats: Size) -> List<Layer> {
+  var by_beat = List.filled_by(beats, beat => layers(scene, buoys, beat))
+  var loudnesses = List.filled(beats, 0.0)
   for cell in 0..columns * rows {
-    var loudest = 0, most = 0.0
+    var loudest = 0.0
     for beat, lit in by_beat {
-      loudness = lit.sum(layer => layer.loudness(cell))
-      if loudness > most { (loudest, most) = (beat, loudness) }
+      loudnesses[beat] = lit.sum(layer => layer.loudness(cell))
+      loudest = max(loudest, loudnesses[beat])
     }
 
-    for layer in by_beat[loudest] {
-      found[Int(layer.note)].cosines[cell] = layer.cosines[cell]
-      found[Int(layer.note)].sines[cell] = layer.sines[cell]
+    total = loudnesses.sum(loudness => weight(loudness, loudest))
+    for beat, loudness in loudnesses {
+      part = weight(loudness, loudest)
+      for edit layer in by_beat[beat] {
+        if part == 0.0 {
+          layer.shares[cell] = 0.0
+          continue
+        }
+
+        // A fainter beat lends its color and its ripples, and mustn't dim the cell.
+        layer.shares[cell] = part / total
+        layer.cosines[cell] *= loudest / loudness
+        layer.sines[cell] *= loudest / loudness
+      }
     }
   }
 
-  found.retain(layer => scene.call.has(layer.note))
+  var found = List<Layer>()
+  for lit in take by_beat { found.append(lit) }
   found
+}
+
+// A beat's color fades out smoothly as it falls behind the loudest, and is gone at a quarter of it.
+fn weight(loudness: F64, loudest: F64) -> F64 {
+  lead = max(0.0, loudness - loudest / 4.0)
+  lead * lead
 }
 
 fn Layer.add(edit self, buoy: Buoy, route: Route, age: Int) {

@@ -31,24 +31,37 @@ test "a wave has gone as far as its age allows, less its delay" {
   expect layer.loudness(100).is_near(57.1, 0.1) and layer.loudness(101) == 0.0
 }
 
-test "with all beats shown, each cell has the waves of a beat that no other is louder than" {
+test "with all beats shown, each cell is as loud as in its loudest beat, and that beat leads" {
   puzzle = voyage.puzzles[each(3, 6, 7, 8, 9)]
   var singers = puzzle.solving_choir()
 
   // Where buoys can rest, this puts two notes in one beat.
   singers.set(1, Buoy { ..singers.buoys[1], rests: 1 })
   beats = puzzle.scene.beats(singers)
-  shown = loudest_layers(puzzle.scene, singers.buoys, beats)
+  shown = blended_layers(puzzle.scene, singers.buoys, beats)
   by_beat = List.filled_by(beats, beat => layers(puzzle.scene, singers.buoys, beat))
   for cell in 0..columns * rows by 37 {
     loudest_first = by_beat
       .map(lit => waves_in(lit, cell))
-      .sorted_by(waves => -(waves.sum(it => it.1.hypot(it.2)) * 1e9).to_int_clamped())
-    expect waves_in(shown, cell) == loudest_first[0]
+      .sorted_by(waves => -(loudness_of(waves) * 1e9).to_int_clamped())
+    (loudest, next) = (loudness_of(loudest_first[0]), loudness_of(loudest_first[1]))
+    expect shown.sum(layer => layer.shares[cell] * layer.loudness(cell)).is_near(loudest, 1e-6)
+
+    // The loudest beat's own waves are there, and are all that's there unless another comes close.
+    waves = waves_in(shown, cell)
+    expect loudest_first[0].all(wave => waves.has(wave))
+    expect (waves == loudest_first[0]) == (next <= loudest / 4.0)
+    most = shown.map(layer => layer.shares[cell]).max() else panic("something is sung")
+    leaders = shown.filter(layer => layer.shares[cell] == most)
+    expect loudest_first[0].all(wave => waves_in(leaders, cell).has(wave))
   }
 }
 
 fn waves_in(lit: [Layer], cell: Int) -> List<(Note, F64, F64)> {
-  waves = lit.map(layer => (layer.note, layer.cosines[cell], layer.sines[cell]))
+  waves = lit
+    .filter(layer => layer.shares[cell] > 0.0)
+    .map(layer => (layer.note, layer.cosines[cell], layer.sines[cell]))
   waves.filter(it => it.1 != 0.0 or it.2 != 0.0)
 }
+
+fn loudness_of(waves: [(Note, F64, F64)]) -> F64 { waves.sum(it => it.1.hypot(it.2)) }

@@ -21,7 +21,7 @@ table glow(note: Note) -> Color {
 }
 
 live layers = if playback.lights_all_beats {
-  field.loudest_layers(game.puzzle.scene, game.singers.buoys, game.beats)
+  field.blended_layers(game.puzzle.scene, game.singers.buoys, game.beats)
 } else {
   field.layers(game.puzzle.scene, game.singers.buoys, playback.lit_beat, age: playback.spread)
 }
@@ -57,9 +57,11 @@ fn pixels(layers: [Layer], tick: F64) -> List<u8> {
     angle = layer.note.angle_at(tick)
     (cosine, sine, color) = (angle.cos(), angle.sin(), glow(layer.note))
     for cell in 0..columns * rows {
+      share = layer.shares[cell]
+      if share == 0.0 { continue }
       height = layer.cosines[cell] * cosine + layer.sines[cell] * sine
       level = (0.8 * layer.loudness(cell) + 0.2 * height) / half_lit_loudness
-      add_light(edit bytes, cell, color, level * level / (1.0 + level * level))
+      add_light(edit bytes, cell, color, share * level * level / (1.0 + level * level))
     }
   }
 
