@@ -2,6 +2,7 @@ import widgets/tooltips
 import ./advice
 import ./commands
 import ./dragging
+import ./game
 import ./logbook
 import ./playback
 import ./speaker { BrowserSpeaker, Speaker }
@@ -19,6 +20,9 @@ with Speaker = BrowserSpeaker {}
 // A puzzle is solved or starred only by singing its call, and only after that has been played.
 claim never uses logbook.record_call except [playback.sing]
 claim before logbook.record_call(_, _, _) { playback.play_through returned _ }
+
+// Only Keep can replace a kept set.
+claim never uses logbook.record_kept except [game.keep]
 
 view Page() {
   <div

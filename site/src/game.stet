@@ -170,7 +170,11 @@ pub fn start_over() {
 }
 
 // It doesn't catch up first, or it could keep buoys that the player has never seen.
-pub fn keep() { logbook.record_kept(@number, @singers.buoys, @is_helped) }
+pub fn keep() {
+  claim never uses logbook.record_buoys
+
+  logbook.record_kept(@number, @singers.buoys, @is_helped)
+}
 
 pub fn bring_back() {
   change(none, (edit it) => {
