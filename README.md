@@ -108,13 +108,15 @@ It's written in Stet, whose pages are experimental. It has been tried only in Ch
   distance, and whales cast no shadows.
 - The water's glow is an approximation by steady waves, and judges nothing. The patch under a whale
   can be off by about 20, even with no cliff.
+- All beats paints every beat that it blends. The busiest that was tried takes about 9 ms a frame,
+  where puzzle 4 takes 4.
 - Undo isn't saved, so buoys that Start over, Bring back or a shown solution replaced are gone once
   it's cleared. Nothing brings back a kept set that Keep has replaced.
 - An open-sea puzzle's number always gives the same puzzle. **Open sea** goes on to the next that
   isn't solved, and there's no list of the solved ones.
 - Text that isn't a logbook at all starts afresh. That's anything but a JSON object, so it includes
   a logbook that's cut short. A value that's changed to another valid one can't be told from a real
-  save, and if a puzzle's buoys are saved twice, the first that can be read is used.
+  save, and if a puzzle's buoys are saved or kept twice, the first that can be read is used.
 - The search for one buoy to move or moor can miss. It tries places on a grid 3 units apart, where
   the sea is 720 wide, with every delay and rest. It ranks them by steady waves, and hears out only
   the best 100.
@@ -154,6 +156,14 @@ It's written in Stet, whose pages are experimental. It has been tried only in Ch
 - Recording a call gives a star exactly when it's a solution and neither the tab nor the logbook
   has the puzzle as helped, and takes no star away. Saved buoys with no record of help earn none.
   That tips, Undo, Redo, tabs and damage keep that record right is only tested.
+- Recording a kept set stores just those buoys, as helped exactly when the tab or the logbook has
+  the puzzle so. It changes no other puzzle's set, and no buoys, help, win or star. Only Keep
+  records one, and recording anything else leaves them all alone. That Keep passes the open puzzle
+  and its buoys, and leaves the chart alone, is only tested.
+- A kept set can come back exactly when it has buoys and the limits allow them. Going back to it
+  gives exactly those buoys, brings their help if that changes the buoys, and clears none. That
+  Bring back uses the open puzzle's latest set and limits, and that one Undo takes it back, is only
+  tested.
 - There's a tip exactly when the buoys don't solve the puzzle, and from any buoys there are never
   more than six in a row. That working one out never panics is only tested.
 - A tip changes or moors just one buoy, within the puzzle's limits. Its figures and verdict are
@@ -172,8 +182,8 @@ It's written in Stet, whose pages are experimental. It has been tried only in Ch
   solve a puzzle with such limits while any sample at a sleeper is over that third. That the page
   judges by the open puzzle's whales is only tested.
 
-The proofs cover calls that return, and don't rule out a panic. The one about singing
-assumes Stet's experimental model of a page.
+The proofs cover calls that return, and don't rule out a panic. Those about singing and
+Keep assume Stet's experimental model of a page.
 
 ### Checked at run time
 
@@ -205,7 +215,12 @@ assumes Stet's experimental model of a page.
   of window. test/tips.mjs checks that five of the slowest take under two seconds on the built page.
 - Given buoys stay helped while two tabs take tips, undo, redo, start over, reload and have their
   record of help damaged, at random.
-- All beats, and the plot of notes that share a beat.
+- Each puzzle brings back its last kept set, and its help, while two tabs tune, keep, start over,
+  change puzzles and reload at random. The buttons fit a window 320 wide. That the buoys are kept is
+  said in a status region, which hasn't been tried with a real screen reader.
+- In All beats, each spot is as loud as in its loudest beat, in five puzzles. In puzzle 4, the
+  colors have no hard edge, and each spot's light is within about 5% of its brighter beat's.
+- The plot and the "=" lane of notes that share a beat.
 - A held buoy follows just its own finger, with three fingers moving at random.
 - The chart leaves room to scroll by in a low window, and the focus never hides under it.
 - Each of the ten puzzles can be solved, and the first three of the open sea keep their whales. The
@@ -220,5 +235,6 @@ tip.stet. The files in site/src hold the state, and site/src/views draws it.
 
 The page uses Stet's look, icons, tabs, dialog, tooltips, shortcuts and extra/undo. It leaves out
 extra/zoomable, since the whole sea has to stay in view and a drag moves a buoy; extra/data_table,
-since the buoys' rows are sliders with nothing to sort or filter; and toasts, since an outcome should
-stay until the buoys change. A tip isn't a dialog, since that would cover the chart and lock it.
+since the buoys' rows are sliders with nothing to sort or filter; and toasts, since an outcome, or
+the word that the buoys are kept, should stay until the buoys change. A tip isn't a dialog, since
+that would cover the chart and lock it.

@@ -90,9 +90,10 @@ test "every stop of the Tab key can be seen, in both directions and in each layo
   set_time_limit(120s)
   (width, height) = each((700, 720), (360, 640), (844, 340), (1366, 700))
   tab = open_solution(8)
+  for control in ["Keep", "Delay of A, more"] { tab.click(control) }
   tab.resize(width, height)
   tab.focus("Hint")
-  for (key, last) in [("tab", "Start over"), ("shift+tab", "Hint")] {
+  for (key, last) in [("tab", "Bring back"), ("shift+tab", "Hint")] {
     loop {
       tab.press(key)
       box = tab.bounding_box(css(":focus"))
