@@ -129,68 +129,87 @@ It's written in Stet, whose pages are experimental. It has been tried only in Ch
 
 ### Proved, and where each proof stops
 
+The proofs are about the rules. Three things are only tested, for all of them:
+
+- **That the page uses the rules rightly.** It has to give them the open puzzle's whales, limits and
+  buoys, and then show, play and act on their answers.
+- **That the logbook is read and written faithfully.** The proofs say what each entry changes, and
+  not that it's still there after a reload, in another tab or after damage.
+- **That nothing panics or runs forever.** A proof says nothing about a step that doesn't finish.
+
+The proofs about singing and Keep also assume Stet's experimental model of a page.
+
+**The sound**
+
 - Each note of each buoy arrives exactly once directly, and exactly once by the cliff if there is
-  one, and nothing arrives that no buoy sang. Each is late by its buoy's delay plus its route's
-  length, and is as faint as that length makes it, in the samples too. Working out the length is
-  only tested.
-- Every whale in a scene is given its own arrivals. Every sample at a whale is their sum, and none
-  of them is cut off or runs into the next beat. The shape of a single arrival's wave is only
-  tested.
-- No call is louder than 720, where one buoy at full volume is 100. That the speaker's full scale is
-  720, so that no call is clipped, is only tested.
-- A whale answers exactly when the loud enough notes that are measured in those samples are its
-  tune, one after another. Every sample is in a beat, and each note of each beat is measured once,
-  from that beat's samples. The measure itself, which is rounded to a whole number, is only tested.
+  one. Nothing else arrives.
+- Each arrival is late by its buoy's rest and delay plus its route's length, and is as faint as that
+  length makes it. Working out the length is only tested.
+- Every sample at a whale is the sum of that whale's own arrivals, and none of them is cut off or
+  runs into the next beat. The shape of a single arrival's wave is only tested.
+- No call is louder than 720, where one buoy at full volume is 100. That the speaker plays 720
+  without clipping is only tested.
+
+**The whales**
+
+- Each note of each beat is measured once, from that beat's samples, and every sample is in a beat.
+  That the measure is the note's true loudness is only tested.
+- A whale answers exactly when the notes that measure loud enough are its tune, one after another.
 - A sleeper wakes exactly when some sample is over its limit.
-- A puzzle is solved exactly when every waiting whale answers and no sleeper wakes, however many
-  there are. That the page asks this of all its whales, and acts on the answer, is only tested.
-- One answer is made for each whale that answers, only from such a whale's tune, and one grumble if
-  anyone wakes. If nobody answers or wakes, there's no reply. How the replies sound, and that
-  they're all played whichever whale you're listening as, is only tested.
-- Only singing can record a call in the logbook, and only after its step of playing a sound has
-  ended. That this step plays the whole call is only tested.
-- Recording a call marks its puzzle as solved if it's a solution, and otherwise changes nothing.
-  Recording buoys or the open puzzle changes no win or star, and no other puzzle's buoys or help.
-  That the page passes the right puzzle and whales, and writes the logbook in no other way, is only
-  tested.
-- Recording a call gives a star exactly when it's a solution and neither the tab nor the logbook
-  has the puzzle as helped, and takes no star away. Saved buoys with no record of help earn none.
-  That tips, Undo, Redo, tabs and damage keep that record right is only tested.
-- Recording a kept set stores just those buoys, as helped exactly when the tab or the logbook has
-  the puzzle so. It changes no other puzzle's set, and no buoys, help, win or star. Only Keep
-  records one, and recording anything else leaves them all alone. That Keep passes the open puzzle
-  and its buoys, and leaves the chart alone, is only tested.
-- A kept set can come back exactly when it has buoys and the limits allow them. Going back to it
-  gives exactly those buoys, brings their help if that changes the buoys, and clears none. That
-  Bring back uses the open puzzle's latest set and limits, and that one Undo takes it back, is only
-  tested.
-- There's a tip exactly when the buoys don't solve the puzzle, and from any buoys there are never
-  more than six in a row. That working one out never panics is only tested.
-- A tip changes or moors just one buoy, within the puzzle's limits. Its figures and verdict are
-  those of the whales' own samples once it's taken. If it doesn't solve the puzzle, it puts one more
-  of the solution's buoys in place. That the page shows and takes that tip is only tested.
-- Every puzzle's solution uses all of its buoys.
-- There are never more buoys or rests than a choir's limits allow, every buoy is on its sandbank,
-  and a change to a buoy that keeps to those limits is made. That the page uses the open puzzle's
-  limits, even for saved buoys, is only tested.
+- A puzzle is solved exactly when every waiting whale answers and no sleeper wakes.
+- There's one answer for each whale that answers, made from such a whale's tune, and one grumble if
+  anyone wakes. Otherwise there's no reply. How the replies sound is only tested.
+
+**Wins and stars**
+
+- Only singing records a call, and only after a sound has been played. That the sound was the whole
+  call, from the buoys that are judged, is only tested.
+- A call wins its own puzzle exactly when it's a solution, and takes no win or star away.
+- A win earns a star exactly when neither the tab nor the logbook has the puzzle as helped. Saved
+  buoys with no record of help earn none. That tips, shown solutions, Undo, Redo, tabs and damage
+  keep that record right is only tested.
+- Recording the buoys, or which puzzle is open, changes no win or star, and no other puzzle's buoys
+  or help.
+
+**Kept buoys**
+
+- Keeping records exactly the buoys that it's given, as helped if the tab or the logbook has the
+  puzzle as helped, and not otherwise. It changes nothing else in the logbook.
+- Recording a call, the buoys or the open puzzle changes no kept set. That only the Keep button
+  replaces one, and that it leaves the chart alone, is only tested.
+- A kept set can come back exactly when it has buoys and the limits allow them.
+- Bringing a set back gives exactly its buoys, and clears no help. If that changes the buoys, the
+  set's help comes back too. That it's the set last kept in this puzzle, and that one Undo takes it
+  back, is only tested.
+
+**Tips**
+
+- There's a tip exactly when the buoys don't solve the puzzle, and never more than six in a row.
+  Tips rely on the puzzle's shown solution, and that the voyage's ten solutions work is only tested.
+- A tip changes or moors just one buoy. If it doesn't solve the puzzle, it puts one more of the
+  solution's buoys in place.
+- A tip's figures and verdict are the ones that the whales give once it's taken. That the called
+  whale's figure is its faintest note is only tested, here and on its tab.
+
+**Buoys and puzzles**
+
+- There are never more buoys or rests than the limits allow, and every buoy is on the sandbank. A
+  change to a buoy that keeps to the limits is always made.
 - Hauling in removes just the newest buoy, and mooring leaves the others as they are. That mooring
   adds one is only tested.
-- A key's step takes a buoy straight in its direction, and stops short only at the edge. Which key
-  goes which way is only tested.
-- Each of the ten puzzles has just one waiting whale.
-- In the ten puzzles, no sleeper's limit is over a third of what the called whale needs. No buoys
-  solve a puzzle with such limits while any sample at a sleeper is over that third. That the page
-  judges by the open puzzle's whales is only tested.
-
-The proofs cover calls that return, and don't rule out a panic. Those about singing and
-Keep assume Stet's experimental model of a page.
+- An arrow key takes a buoy in a straight line, and stops short only at the edge. Which key goes
+  which way is only tested.
+- Every shown solution has as many buoys as its puzzle allows.
+- Each of the ten puzzles has just one waiting whale. None can be solved while a sleeper hears over
+  a third of what that whale needs, even for one sample.
 
 ### Checked at run time
 
 - Each time that an open-sea puzzle is made, it's checked that its solution works, that its first
   buoy doesn't, and that no sleeper's limit is over a third of the called whale's need. It's proved
-  that no puzzle gets past that check. That the search for one ends is only tested, for the
-  first 60.
+  that a puzzle which fails this check is never offered. That one which passes is always found is
+  only tested, for the first 60.
+- Each tip is checked against the puzzle's limits. One that broke them would panic, and not be shown.
 
 ### Only tested
 
