@@ -1,6 +1,6 @@
 // What the page tests share.
 import json
-import test_tabs { BrowserTab, css, open_blank_tab, wait }
+import test_tabs { BoundingBox, BrowserTab, css, open_blank_tab, wait }
 import ./rules/choir { Buoy }
 import ./speaker { Speaker }
 
@@ -12,6 +12,42 @@ pub fn open_puzzle(number: Int) -> BrowserTab {
   tab.visit("/")
   tab.click("Puzzle {number}")
   tab
+}
+
+// A laptop has a mouse, and the others have touch screens.
+pub table Device | width: Int | height: Int | is_touched: Bool {
+  laptop | 1366 | 768 | false
+  low_laptop | 1366 | 600 | false
+  phone | 390 | 844 | true
+  small_phone | 320 | 568 | true
+  phone_on_its_side | 844 | 340 | true
+}
+
+pub fn open_on(device: Device, number: Int) -> BrowserTab {
+  tab = open_blank_tab()
+  if device.is_touched { tab.add_touch_screen() }
+  tab.resize(device.width, device.height)
+  tab.set_frame_rate(1)
+  tab.visit("/")
+  tab.click("Puzzle {number}")
+  tab
+}
+
+pub fn middle(box: BoundingBox) -> (F64, F64) { (box.x + box.width / 2.0, box.y + box.height / 2.0) }
+
+// Presses whatever is at that spot of the window, too late to be dropped as half of a double press.
+pub fn press_spot(tab: BrowserTab, device: Device, spot: (F64, F64)) {
+  wait(600ms)
+  page = tab.bounding_box(css(".page"))
+  (x, y) = (spot.0 - page.x, spot.1 - page.y)
+  if device.is_touched {
+    tab.finger_down(css(".page"), x, y)
+    tab.finger_up()
+  } else {
+    tab.point_at(css(".page"), x, y)
+    tab.pointer_down()
+    tab.pointer_up()
+  }
 }
 
 pub fn open_solution(number: Int) -> BrowserTab {

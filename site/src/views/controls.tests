@@ -1,8 +1,8 @@
 import random
 import test_tabs { BrowserTab, css, wait }
 import ../playing {
-  SilentSpeaker, ask_for_solution, ask_for_tip, says_helped, starred, tip_words, buoys_shown,
-  open_logbook, open_puzzle, point, readings, sing, sing_for_prize,
+  Device, middle, open_on, press_spot, SilentSpeaker, ask_for_solution, ask_for_tip, says_helped,
+  starred, tip_words, buoys_shown, open_logbook, open_puzzle, point, readings, sing, sing_for_prize,
 }
 import ../speaker { Speaker }
 
@@ -338,4 +338,32 @@ test "whatever two tabs do, each puzzle brings back the buoys last kept in it, a
   }
 
   expect returns > 1
+}
+
+test "three presses in one spot undo three steps, and three more redo them" {
+  set_time_limit(120s)
+  device = each(Device.laptop, Device.phone)
+  tab = open_on(device, 2)
+  for control in ["Moor B", "Start over", "Delay of A, more"] { tab.click(control) }
+  alone: List<Text> = ["0.00 ms", "100%"]
+  undo = middle(tab.bounding_box("Undo"))
+  for expected in [alone, alone + alone, alone] {
+    press_spot(tab, device, undo)
+    expect readings(tab) == expected
+  }
+
+  expect tab.is_disabled("Undo")
+  redo = middle(tab.bounding_box("Redo"))
+  for _ in 0..3 { press_spot(tab, device, redo) }
+  expect readings(tab) == ["0.05 ms", "100%"]
+}
+
+test "two taps of Redo in one spot moor two buoys, and retune neither" {
+  set_time_limit(120s)
+  tab = open_on(:phone, 8)
+  for control in ["Moor C", "Moor D", "Undo", "Undo"] { tab.click(control) }
+  redo = middle(tab.bounding_box("Redo"))
+  for _ in 0..2 { press_spot(tab, :phone, redo) }
+  expect tab.texts(css(".settings")).size == 4
+  expect tab.texts(css(".buoy-2 .reading")) == ["0.00 ms", "100%", "0 beats"]
 }
