@@ -367,3 +367,41 @@ test "two taps of Redo in one spot moor two buoys, and retune neither" {
   expect tab.texts(css(".settings")).size == 4
   expect tab.texts(css(".buoy-2 .reading")) == ["0.00 ms", "100%", "0 beats"]
 }
+
+// Scrolls down as far as leaves the button in view, where a shorter page would pull the window
+// back.
+fn scroll_down_to(tab: BrowserTab, button: Str) {
+  tab.scroll_by(css("#chart"), 0.0, tab.bounding_box(button).y - 4.0)
+  chart = tab.bounding_box(css("#chart"))
+  if chart.overlaps(tab.bounding_box(button)) { tab.scroll_by(css("#chart"), 0.0, -chart.height) }
+}
+
+test "no button that changes the buoys moves any of them, whatever comes and goes on the page" {
+  set_time_limit(240s)
+  device = Device.all[each(0..Device.all.size)]
+  var rng = random.new(u64.wrap(device.height))
+  tab = open_on(device, 8)
+  tab.click("Keep")
+  always_there: List<Text> = ["Undo", "Redo", "Start over", "Bring back"]
+  buttons = always_there + ["Undo", css(".moor"), css("button", showing: "Haul in")]
+  for turn in 0..21 {
+    // A press also takes away a tip, or an outcome that needs an extra line.
+    if turn % 3 == 1 { ask_for_tip(tab) }
+    if turn % 6 == 2 {
+      ask_for_solution(tab)
+      _ = sing(tab)
+    }
+
+    ready = buttons.filter(it => tab.count(it) == 1 and not tab.is_disabled(it))
+    button = ready[rng.below(ready.size)]
+    tab.scroll_by(css("#chart"), 0.0, -2000.0)
+    if rng.below(3) > 0 or tab.bounding_box(button).y > F64(device.height - 40) {
+      scroll_down_to(tab, button)
+    }
+
+    (pressed, places) = (tab.bounding_box(button), always_there.map(it => tab.bounding_box(it)))
+    press_spot(tab, device, middle(pressed))
+    expect always_there.map(it => tab.bounding_box(it)) == places
+    expect not tab.bounding_boxes(css(".settings")).any(it => it.overlaps(pressed))
+  }
+}
