@@ -45,6 +45,9 @@ It's written in Stet, whose pages are experimental. It has been tried only in Ch
 - **A held buoy follows only the finger that holds it, until that finger lifts.** Another finger
   that comes down meanwhile moves no buoy or slider, and the drag is one step of Undo. The keys
   still work during a drag.
+- **A press acts on what it was aimed at.** Undo, Redo, Moor, Haul in, Start over and Bring back
+  stand above all that they change, so none of them moves as buoys, tips and outcomes come and go.
+  The page leaves room at its foot rather than scroll back.
 - **Damage to one part of the logbook never costs another part, and never gives a win.** A puzzle
   whose saved buoys can't all be read starts from its first buoys, and keeps its win. An unreadable
   win is dropped alone. If the last opened puzzle can't be read, puzzle 1 opens.
@@ -241,6 +244,7 @@ The proofs about singing and Keep also assume Stet's experimental model of a pag
   colors have no hard edge, and each spot's light is within about 5% of its brighter beat's.
 - The plot and the "=" lane of notes that share a beat.
 - A held buoy follows just its own finger, with three fingers moving at random.
+- The toolbar's buttons stay put when they're pressed at random, in five sizes of window.
 - The chart leaves room to scroll by in a low window, and the focus never hides under it.
 - Each of the ten puzzles can be solved, and the first three of the open sea keep their whales. The
   hints of puzzles 1, 4, 5, 7 and 8 are each followed to a solution.

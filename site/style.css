@@ -38,14 +38,22 @@ h1, h2 { font-family: var(--font-heading) }
 
 .panel { background: var(--panel); border: 1px solid var(--line); border-radius: 12px }
 
+/* While a buoy is held, another finger mustn't change a setting, or split the drag's step of Undo. */
+.locked { pointer-events: none }
+
 .threshold { stroke: var(--gold); stroke-dasharray: 3 4; opacity: 0.75; vector-effect: non-scaling-stroke }
 
 /* The chart is twice as wide as it's high, so this width lets the plots fit under it. */
 .page { max-width: max(1040px, 2 * (100dvh - 325px) + 410px); margin: 0 auto; padding: 0 20px 10px }
 
+/* Neither a scroll bar that comes or goes, nor the browser's own scrolling to follow something
+   further down, may move the toolbar from under the pointer. */
+@media (min-width: 601px) { html { scrollbar-gutter: stable } }
+html:has(.toolbar:focus-within) { overflow-anchor: none }
+
 .game {
   display: grid;
-  grid-template: "sea brief" auto "sea controls" 1fr / minmax(0, 1fr) 350px;
+  grid-template: "sea brief" auto "sea toolbar" auto "sea controls" 1fr / minmax(0, 1fr) 350px;
   gap: 12px 20px;
   align-items: start;
 }
@@ -53,6 +61,7 @@ h1, h2 { font-family: var(--font-heading) }
 .game > .sea { grid-area: sea; display: grid; grid-template-columns: minmax(0, 1fr); gap: 10px }
 .lookout { display: grid; grid-template-columns: minmax(0, 1fr); align-items: start; gap: 10px }
 .game > .brief { grid-area: brief }
+.game > .toolbar { grid-area: toolbar }
 .game > .desk { grid-area: controls; display: grid; gap: 10px }
 
 @media (max-width: 900px) {

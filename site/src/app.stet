@@ -1,3 +1,4 @@
+import page
 import widgets/tooltips
 import ./advice
 import ./commands
@@ -14,6 +15,7 @@ import ./views/controls { Controls }
 import ./views/listening_post { ListeningPost }
 import ./views/masthead { Masthead }
 import ./views/tip_card { TipCard }
+import ./views/toolbar { Toolbar }
 
 with Speaker = BrowserSpeaker {}
 
@@ -25,8 +27,13 @@ claim before logbook.record_call(_, _, _) { playback.play_through returned _ }
 claim never uses logbook.record_kept except [game.keep]
 
 view Page() {
+  // How far the page was scrolled when the toolbar was last pressed. It stays long enough for that,
+  // or losing a buoy or a tip would pull the window back, and move the toolbar.
+  var scrolled = 0.0
+
   <div
     class="page dark"
+    style.min-height="calc(100dvh + {@scrolled}px)"
     on.keydown={commands.press(event)}
     on.pointerup={dragging.release(event)}
     on.pointercancel={dragging.release(event)}
@@ -34,6 +41,7 @@ view Page() {
     <Masthead/>
     <main class="game">
       <Brief/>
+      <Toolbar on.pointerdown={@scrolled = -(page.rect(".page")?.y else 0.0)}/>
       <div class="sea">
         <div class="lookout">
           <Chart/>

@@ -79,9 +79,9 @@ test "in a window of any shape, the chart leaves a quarter of the height to scro
 test "Shift+Tab doesn't leave a slider under the pinned chart" {
   tab = open_solution(8)
   tab.resize(700, 720)
-  tab.focus("Start over")
+  tab.focus("Rest of D")
   tab.scroll_by(css("#chart"), 0.0, 2000.0)
-  for _ in 0..14 { tab.press("shift+tab") }
+  for _ in 0..11 { tab.press("shift+tab") }
   expect tab.is_focused("Delay of A")
   expect not tab.bounding_box("Delay of A").overlaps(tab.bounding_box(css("#chart")))
 }
@@ -93,13 +93,13 @@ test "every stop of the Tab key can be seen, in both directions and in each layo
   for control in ["Keep", "Delay of A, more"] { tab.click(control) }
   tab.resize(width, height)
   tab.focus("Hint")
-  for (key, last) in [("tab", "Bring back"), ("shift+tab", "Hint")] {
+  for (key, last) in [("tab", "Rest of D"), ("shift+tab", role(:button, "Hint"))] {
     loop {
       tab.press(key)
       box = tab.bounding_box(css(":focus"))
       expect box.y + box.height > 0.0 and box.y < F64(height)
       expect box.overlaps(tab.bounding_box(css("#chart"))) == (tab.count(css(".buoy:focus")) == 1)
-      if tab.is_focused(role(:button, last)) { break }
+      if tab.is_focused(last) { break }
     }
   }
 }

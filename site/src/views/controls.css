@@ -30,17 +30,8 @@ section { display: grid; gap: 6px; outline: none }
 .slider button { height: 24px; min-height: 0; padding: 0; font-size: 1rem; text-align: center; touch-action: manipulation }
 .slider button:hover { color: var(--ink) }
 
-/* While a buoy is held, another finger mustn't change a setting, or split the drag's step of Undo. */
-.locked { pointer-events: none }
-
 .reading { color: var(--ink); font-variant-numeric: tabular-nums; text-align: end; white-space: nowrap }
-.tools { display: flex; align-items: center; gap: 4px }
-.tools .end { margin-inline-start: auto }
-#kept, #helped { margin: 0; color: var(--dim); font-size: 0.82rem; line-height: 1.35 }
+#helped { margin: 0; color: var(--dim); font-size: 0.82rem; line-height: 1.35 }
 #helped :global(svg) { display: inline; vertical-align: -0.15em }
-#kept ~ button { flex: none; align-self: start }
-.moor, .full { width: 7.5em; font-size: 0.87rem }
-.full { color: var(--dim); text-align: center }
-.moor { border: 1px dashed var(--buoy); background: none; color: var(--buoy) }
 
 @media (pointer: coarse) { .slider input, .slider button { height: 34px } }

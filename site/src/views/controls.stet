@@ -1,4 +1,4 @@
-// The sliders for each buoy, and the buttons that moor, haul in and keep them.
+// The sliders for each buoy.
 import icons { Icon }
 import ../dragging
 import ../game
@@ -6,51 +6,8 @@ import ../rules/choir { Buoy, letter }
 import ../rules/song
 
 pub view Controls() {
-  live count = game.singers.buoys.size
-
   <section aria-label="Buoys" tabindex="-1">
     for index, buoy in game.singers.buoys key index { <BuoySettings index={index} buoy={buoy}/> }
-    <div class="tools">
-      if game.singers.has_room() {
-        <button class="small moor buoy-{@count}" on.click={game.moor()}>
-          <Icon name={icons.anchor}/>"Moor {letter(@count)}"
-        </button>
-      } else {
-        <span class="full">"No spare buoy"</span>
-      }
-      if @count > 1 {
-        <button class="small ghost" on.click={game.haul_in()}>
-          "Haul in {letter(@count - 1)}"
-        </button>
-      }
-      <button
-        class="small ghost icon end"
-        aria-label="Undo"
-        data-tip="Undo"
-        disabled={not game.can_undo}
-        on.click={game.step_back()}
-      >
-        <Icon name={icons.undo_2}/>
-      </button>
-      <button
-        class="small ghost icon"
-        aria-label="Redo"
-        data-tip="Redo"
-        disabled={not game.can_redo}
-        on.click={game.step_forward()}
-      >
-        <Icon name={icons.redo_2}/>
-      </button>
-      <button
-        class="small ghost icon"
-        aria-label="Start over"
-        data-tip="Start over"
-        on.click={game.start_over()}
-      >
-        <Icon name={icons.rotate_ccw}/>
-      </button>
-    </div>
-    <Keeping/>
     <p id="helped" role="status">
       if game.is_helped {
         "You've had help here, so a win won't earn a star. To clear that, press Start over "
@@ -58,31 +15,6 @@ pub view Controls() {
       }
     </p>
   </section>
-}
-
-view Keeping() {
-  var presses = 0
-
-  fn keep() {
-    game.keep()
-    @presses += 1
-  }
-
-  <div class="tools">
-    <p id="kept" role="status">
-      // A new key makes a screen reader say it at every press, though the words are the same.
-      if game.is_kept { <span key={@presses}>"These buoys are kept."</span> }
-    </p>
-    <button class="small ghost end" on.click={keep()}><Icon name={icons.bookmark}/>"Keep"</button>
-    <button
-      class="small ghost"
-      class.locked={dragging.is_holding}
-      disabled={not game.can_bring_back}
-      on.click={game.bring_back()}
-    >
-      <Icon name={icons.archive_restore}/>"Bring back"
-    </button>
-  </div>
 }
 
 view BuoySettings(index: Int, buoy: Buoy) {

@@ -178,13 +178,14 @@ test "Keep and Bring back fit under Undo, and stay put when the buoys are kept" 
   for width in [320, 390, 1366] {
     tab.resize(width, 1400)
     tab.click("Delay of A, more")
-    before = tab.bounding_box("Keep")
+    (before, chart) = (tab.bounding_box("Keep"), tab.bounding_box(css("#chart")))
     tab.click("Keep")
     expect says_kept(tab) and not tab.overflows_horizontally(css("html"))
     (keep, bring_back) = (tab.bounding_box("Keep"), tab.bounding_box("Bring back"))
     expect keep == before and bring_back.x + bring_back.width <= F64(width)
     expect not keep.overlaps(bring_back) and not keep.overlaps(tab.bounding_box(css("#kept")))
     expect 0.0 < keep.y - tab.bounding_box("Undo").y < 50.0
+    expect tab.bounding_box(css("#chart")) == chart
   }
 }
 
@@ -275,9 +276,9 @@ test "a finger can't bring buoys back while one is held" {
   point(tab, 130.0, 208.0)
   tab.pointer_down()
   point(tab, 120.0, 204.0)
-  (button, desk) = (tab.bounding_box("Bring back"), tab.bounding_box(css(".desk")))
+  (button, bar) = (tab.bounding_box("Bring back"), tab.bounding_box(css(".toolbar")))
   for is_held in [true, false] {
-    tab.finger_down(css(".desk"), button.x - desk.x + 20.0, button.y - desk.y + 10.0)
+    tab.finger_down(css(".toolbar"), button.x - bar.x + 20.0, button.y - bar.y + 10.0)
     tab.finger_up()
     expect tab.attribute("Buoy B", "transform")
       == if is_held { "translate(120 204)" } else { "translate(130 208)" }
