@@ -1,5 +1,6 @@
+import random
 import test_tabs { BrowserTab, css }
-import ../playing { open_on, readings }
+import ../playing { ask_for_tip, buoys_shown, open_on, readings, tip_words }
 
 with test_tabs
 
@@ -43,4 +44,117 @@ test "a sideways drag sets a slider as one step of Undo, and so does a tap" {
   expect readings(tab)[3] == "0.00 ms" and tab.is_disabled("Undo")
   tab.tap("Delay of B")
   expect readings(tab)[3] == "4.00 ms"
+}
+
+const sliders: List<(Text, Int)> = [("Delay of A", 160), ("Volume of A", 100), ("Rest of B", 2)]
+
+// All that a change to a buoy would disturb, and where each thumb stands.
+fn tuning(tab: BrowserTab) -> (List<Text>, List<Text>, List<Text>, List<Bool>) {
+  (
+    buoys_shown(tab),
+    sliders.map(((slider, _)) => tab.value(slider)),
+    tip_words(tab),
+    [tab.is_visible("Stop"), tab.is_disabled("Undo"), tab.is_disabled("Redo")],
+  )
+}
+
+fn show_sliders(tab: BrowserTab) {
+  tab.scroll_by(css("#chart"), 0.0, tab.bounding_box("Delay of A").y - 400.0)
+}
+
+type Swipe = straight | slanting | diagonal | wobbling | turning | there_and_back
+
+fn path_of(swipe: Swipe, across: F64, down: F64) -> List<(F64, F64)> {
+  match swipe {
+    :straight => [(0.0, 80.0 * down)]
+    :slanting => [(50.0 * across, 80.0 * down)]
+    :diagonal => [(64.0 * across, 64.0 * down)]
+    :wobbling => [(9.0 * across, 0.0), (9.0 * across, 80.0 * down)]
+    :turning => [(0.0, 40.0 * down), (70.0 * across, 40.0 * down)]
+    :there_and_back => [(0.0, 80.0 * down), (0.0, 0.0)]
+  }
+}
+
+test "no swipe from a slider changes a buoy, a call, a tip, or what Undo takes back" {
+  set_time_limit(240s)
+  var rng = random.new(each(1, 2))
+  tab = open_on(:phone, 8)
+  tab.click("Delay of A, more")
+  ask_for_tip(tab)
+  for is_sung in [false, true] {
+    if is_sung { tab.click("Sing the call") }
+    before = tuning(tab)
+    for swipe in Swipe.all {
+      show_sliders(tab)
+      (slider, start) = (sliders[rng.below(sliders.size)].0, scrolled(tab))
+      (across, down) = (F64(2 * rng.below(2) - 1), F64(2 * rng.below(2) - 1))
+      trace_on(tab, slider, 0.05 + 0.9 * rng.float(), path_of(swipe, across, down))
+      expect tuning(tab) == before
+      tab.finger_up()
+      expect tuning(tab) == before
+      expect scrolled(tab) != start or swipe == :there_and_back
+    }
+
+    // The swipes haven't ended the run of changes to A's delay, and the keys still work.
+    if not is_sung {
+      tab.press_in("Delay of A", "right")
+      tab.click("Undo")
+      expect readings(tab)[0] == "0.00 ms"
+    }
+  }
+
+  expect tab.is_visible("Stop")
+  for (slider, most) in sliders {
+    tab.press_in(slider, "end")
+    expect tab.value(slider) == "{most}"
+  }
+}
+
+test "a touch that's cut short, or that stops a gliding page, sets nothing" {
+  set_time_limit(120s)
+  tab = open_on(:phone, 8)
+  before = tuning(tab)
+  for (slider, _) in sliders {
+    show_sliders(tab)
+    trace_on(tab, slider, 0.5, [])
+    tab.cancel_touch()
+    expect tuning(tab) == before
+
+    trace_on(tab, slider, 0.5, [])
+    tab.scroll_by(css("#chart"), 0.0, 8.0)
+    tab.finger_up()
+    expect tuning(tab) == before
+  }
+}
+
+test "a touch that doesn't scroll sets a slider to where it ends, as one step of Undo" {
+  set_time_limit(240s)
+  var rng = random.new(1)
+  tab = open_on(:phone, 8)
+  first = readings(tab)
+  paths: List<List<(F64, F64)>> = [
+    [],
+    [(0.0, 6.0)],
+    [(25.0, 0.0)],
+    [(-30.0, 20.0)],
+    [(-25.0, 0.0), (20.0, -70.0)],
+  ]
+  for (slider, most) in sliders {
+    for path in paths {
+      show_sliders(tab)
+      (share, start) = (0.45 + 0.1 * rng.float(), scrolled(tab))
+      trace_on(tab, slider, share, path)
+      tab.finger_up()
+
+      // The middle of the thumb, which is 16 wide, goes from 8 inside one end to 8 inside the
+      // other.
+      width = tab.bounding_box(slider).width
+      x = width * share + (path.last()?.0 else 0.0)
+      set = tab.value(slider).to_int() else panic("a slider holds a number")
+      expect F64(set).is_near(F64(most) * (x - 8.0) / (width - 16.0), 0.5 + F64(most) / width)
+      expect scrolled(tab) == start and readings(tab) != first
+      tab.press("ctrl+z")
+      expect readings(tab) == first and tab.is_disabled("Undo")
+    }
+  }
 }
