@@ -48,6 +48,9 @@ It's written in Stet, whose pages are experimental. It has been tried only in Ch
 - **A press acts on what it was aimed at.** Undo, Redo, Moor, Haul in, Start over and Bring back
   stand above all that they change, so none of them moves as buoys, tips and outcomes come and go.
   The page leaves room at its foot rather than scroll back.
+- **Scrolling never changes a buoy.** A finger or a pen sets a slider only by a tap, or once it has
+  gone over 15 pixels sideways, and farther that way than up or down. A swipe stops no call,
+  withdraws no tip and leaves Undo alone, and so does a touch that stops a gliding page.
 - **Damage to one part of the logbook never costs another part, and never gives a win.** A puzzle
   whose saved buoys can't all be read starts from its first buoys, and keeps its win. An unreadable
   win is dropped alone. If the last opened puzzle can't be read, puzzle 1 opens.
@@ -245,6 +248,8 @@ The proofs about singing and Keep also assume Stet's experimental model of a pag
 - The plot and the "=" lane of notes that share a beat.
 - A held buoy follows just its own finger, with three fingers moving at random.
 - The toolbar's buttons stay put when they're pressed at random, in five sizes of window.
+- Swipes of six shapes from a slider change nothing, and taps and sideways drags set it. The touches
+  are Chromium's emulated ones, and no pen or real phone has been tried.
 - The chart leaves room to scroll by in a low window, and the focus never hides under it.
 - Each of the ten puzzles can be solved, and the first three of the open sea keep their whales. The
   hints of puzzles 1, 4, 5, 7 and 8 are each followed to a solution.

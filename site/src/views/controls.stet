@@ -4,6 +4,7 @@ import ../dragging
 import ../game
 import ../rules/choir { Buoy, letter }
 import ../rules/song
+import ../touch { Touch }
 
 pub view Controls() {
   <section aria-label="Buoys" tabindex="-1">
@@ -56,8 +57,36 @@ view BuoySettings(index: Int, buoy: Buoy) {
 // One step can be the difference between waking a whale and not, so a button at each end takes one.
 view Slider(name: Str, index: Int, amount: Int, most: Int, reading: Str, on.set: Int) {
   live label = "{name} of {letter(index)}"
+  var finger: Touch? = none
 
-  <div class="slider" class.locked={dragging.is_holding}>
+  fn press(event: PointerEvent) {
+    @finger = if event.touch or event.pen { Touch(event) } else { none }
+    if @finger is none { game.end_gesture() }
+  }
+
+  fn slide_to(wanted: Int) {
+    if edit @finger is some(it) {
+      was_sliding = it.is_sliding()
+      it.ask_for(wanted)
+      if not it.is_sliding() { return }
+      if not was_sliding { game.end_gesture() }
+    }
+
+    on.set(wanted)
+  }
+
+  fn lift(event: PointerEvent) {
+    tapped = @finger.take()?.tapped(event) else return
+    game.end_gesture()
+    on.set(tapped)
+  }
+
+  // An input that heard the moves itself would take the mouse from its own thumb.
+  <div
+    class="slider"
+    class.locked={dragging.is_holding}
+    on.pointermove={if edit @finger is some(it) { it.follow(event) }}
+  >
     <span aria-hidden="true">{name}</span>
     <button
       class="plain"
@@ -75,8 +104,12 @@ view Slider(name: Str, index: Int, amount: Int, most: Int, reading: Str, on.set:
       min="0"
       max={most}
       value={amount}
-      on.input={on.set(value)}
-      on.pointerdown={game.end_gesture()}
+      on.input={slide_to(value)}
+      on.pointerdown={press(event)}
+      on.pointerup={lift(event)}
+      on.pointercancel={if edit @finger is some(it) { it.give_up() }}
+      on.touchend={@finger = none}
+      on.touchcancel={@finger = none}
     />
     <button
       class="plain"

@@ -131,7 +131,7 @@ test "a touch that doesn't scroll sets a slider to where it ends, as one step of
   set_time_limit(240s)
   var rng = random.new(1)
   tab = open_on(:phone, 8)
-  first = readings(tab)
+  (first, thumbs) = (readings(tab), tuning(tab).1)
   paths: List<List<(F64, F64)>> = [
     [],
     [(0.0, 6.0)],
@@ -154,7 +154,7 @@ test "a touch that doesn't scroll sets a slider to where it ends, as one step of
       expect F64(set).is_near(F64(most) * (x - 8.0) / (width - 16.0), 0.5 + F64(most) / width)
       expect scrolled(tab) == start and readings(tab) != first
       tab.press("ctrl+z")
-      expect readings(tab) == first and tab.is_disabled("Undo")
+      expect readings(tab) == first and tuning(tab).1 == thumbs and tab.is_disabled("Undo")
     }
   }
 }
