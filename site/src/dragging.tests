@@ -1,6 +1,6 @@
 import random
 import test_tabs { BrowserTab, css }
-import ./playing { open_puzzle, point, readings }
+import ./playing { Device, open_on, open_puzzle, point, readings }
 
 with test_tabs
 
@@ -75,7 +75,7 @@ test "a second finger on a slider doesn't move it, or split the drag" {
 }
 
 fn places(tab: BrowserTab) -> List<Text?> {
-  [tab.attribute("Buoy A", "transform"), tab.attribute("Buoy B", "transform")]
+  List.filled_by(tab.count(css(".buoy")), i => tab.attribute(css(".buoy.buoy-{i}"), "transform"))
 }
 
 fn drawn_at(spots: [(Int, Int)]) -> List<Text?> {
@@ -222,4 +222,42 @@ test "a drag that outlasts another tab's Start over brings the help back with it
   expect not playing.says_helped(one)
   point(one, 170.0, 143.0)
   expect one.attribute("Buoy A", "transform") == "translate(170 143)" and playing.says_helped(one)
+}
+
+fn drag(tab: BrowserTab, device: Device, from: (Int, Int), to: (Int, Int)) {
+  if device.is_touched {
+    tab.finger_down(css("#chart"), F64(from.0), F64(from.1))
+    tab.finger_move(css("#chart"), F64(to.0), F64(to.1))
+    tab.finger_up()
+  } else {
+    point(tab, F64(from.0), F64(from.1))
+    tab.pointer_down()
+    point(tab, F64(to.0), F64(to.1))
+    tab.pointer_up()
+  }
+}
+
+test "a finger on B drags B, though D is within its reach" {
+  set_time_limit(120s)
+  tab = open_on(:phone, 8)
+  playing.ask_for_solution(tab)
+  drag(tab, :phone, (637, 290), (637, 270))
+  expect places(tab) == drawn_at([(630, 252), (637, 270), (668, 266), (609, 285)])
+}
+
+test "of two close buoys, a drag takes the nearer, or the later if they're as near" {
+  set_time_limit(120s)
+  device = each(Device.laptop, Device.phone)
+  tab = open_on(device, 2)
+  tab.click("Moor B")
+  drag(tab, device, (185, 200), (155, 200))
+  for (x, expected) in [(145, [(140, 170), (155, 200)]), (150, [(140, 200), (155, 170)])] {
+    drag(tab, device, (x, 200), (x, 170))
+    expect places(tab) == drawn_at(expected)
+    tab.click("Undo")
+  }
+
+  drag(tab, device, (155, 200), (140, 200))
+  drag(tab, device, (140, 200), (140, 170))
+  expect places(tab) == drawn_at([(140, 200), (140, 170)])
 }
