@@ -1,6 +1,9 @@
+import json
 import random
 import test_tabs { BrowserTab, css }
 import ./playing { Device, open_on, open_puzzle, point, readings }
+import ./rules/choir { Buoy }
+import ./rules/sea { Point }
 
 with test_tabs
 
@@ -260,4 +263,31 @@ test "of two close buoys, a drag takes the nearer, or the later if they're as ne
   drag(tab, device, (155, 200), (140, 200))
   drag(tab, device, (140, 200), (140, 170))
   expect places(tab) == drawn_at([(140, 200), (140, 170)])
+}
+
+test "in any huddle, a press takes the nearest buoy within reach, and the keys then move that one" {
+  set_time_limit(240s)
+  (device, reach) = each((Device.laptop, 17), (Device.phone, 29))
+  var rng = random.new(u64.wrap(reach))
+  tab = open_on(device, 8)
+  tab.scroll_by(css("#chart"), 0.0, 400.0)
+  chart = tab.bounding_box(css("#chart"))
+  for _ in 0..30 {
+    // These grids are coarse, so that there are many ties.
+    var spots =
+      List.filled_by(1 + rng.below(4), _ => (580 + 10 * rng.below(3), 240 + 10 * rng.below(3)))
+    buoys = spots.map(((x, y)) => Buoy { at: Point.nearest(F64(x), F64(y)) })
+    tab.store(:local, "logbook", json.fill(`{"last_opened":8,"buoys":[[8,?]]}`, buoys))
+    (x, y) = (565 + 5 * rng.below(11), 225 + 5 * rng.below(11))
+    squares = spots.map(spot => (spot.0 - x).pow(2) + (spot.1 - y).pow(2))
+    least = squares.min() else panic("there's a buoy")
+    drag(tab, device, (x, y), (x, y + 20))
+    if least < reach * reach {
+      nearest = squares.find_last_where(it => it == least) else panic("one is the least")
+      tab.press("left")
+      spots[nearest] = (spots[nearest].0 - 1, spots[nearest].1 + 20)
+    }
+
+    expect places(tab) == drawn_at(spots) and tab.bounding_box(css("#chart")) == chart
+  }
 }
