@@ -48,6 +48,9 @@ It's written in Stet, whose pages are experimental. It has been tried only in Ch
 - **A press acts on what it was aimed at.** Undo, Redo, Moor, Haul in, Start over and Bring back
   stand above all that they change, so none of them moves as buoys, tips and outcomes come and go.
   The page leaves room at its foot rather than scroll back.
+- A press that's within reach of several buoys takes the one whose center is nearest, and a click
+  or a tap gives that one the focus. A tie goes to the later letter. The press counts as on the
+  nearest whole unit of the chart.
 - **Scrolling never changes a buoy.** A finger or a pen sets a slider only by a tap, or once it has
   gone over 15 pixels sideways, and farther that way than up or down. A swipe stops no call,
   withdraws no tip and leaves Undo alone, and so does a touch that stops a gliding page.
@@ -203,6 +206,8 @@ The proofs about singing and Keep also assume Stet's experimental model of a pag
   change to a buoy that keeps to the limits is always made.
 - Hauling in removes just the newest buoy, and mooring leaves the others as they are. That mooring
   adds one is only tested.
+- The buoy that's picked for a point of the chart is the nearest to it, and the latest of any that
+  tie. Finding the point that was pressed, and whether a buoy is within reach, is only tested.
 - An arrow key takes a buoy in a straight line, and stops short only at the edge. Which key goes
   which way is only tested.
 - Every shown solution has as many buoys as its puzzle allows.

@@ -1,4 +1,5 @@
 // The buoy that a pointer is holding.
+import page
 import ./game
 import ./rules/sea { Point }
 
@@ -16,16 +17,30 @@ data Hold {
 var hold: Hold? = none
 pub live is_holding = @hold is not none
 
-pub fn grab(buoy: Int, from: Point, event: PointerEvent) {
+// The buoy that's held, or that a press would take. The browser would pick the one on top.
+pub var aimed_at = 0
+
+// The pointer has to be within some buoy's reach, and so it's within the nearest one's.
+pub fn aim(event: PointerEvent) {
+  if @is_holding { return }
+  chart = page.rect("#chart") else panic("the buoys are on the chart")
+  scale = F64(sea.width) / chart.width
+  at = Point.nearest((event.client_x - chart.x) * scale, (event.client_y - chart.y) * scale)
+  @aimed_at = game.singers.nearest_to(at) else panic("the pointer is on a buoy")
+}
+
+pub fn grab(event: PointerEvent) {
   if event.button != 0 { return }
 
   // The first finger keeps its buoy. If the same pointer presses again, its release was missed.
   if @hold is some(held) and held.pointer != event.id { return }
+  @hold = none
+  aim(event)
   game.end_gesture()
   @hold = Hold {
     puzzle: game.number,
-    buoy,
-    from,
+    buoy: @aimed_at,
+    from: game.singers.buoys[@aimed_at].at,
     was_helped: game.is_helped,
     pointer: event.id,
     client_x: event.client_x,

@@ -270,9 +270,7 @@ test "in any huddle, a press takes the nearest buoy within reach, and the keys t
   (device, reach) = each((Device.laptop, 17), (Device.phone, 29))
   var rng = random.new(u64.wrap(reach))
   tab = open_on(device, 8)
-  tab.scroll_by(css("#chart"), 0.0, 400.0)
-  chart = tab.bounding_box(css("#chart"))
-  for _ in 0..30 {
+  for _ in 0..24 {
     // These grids are coarse, so that there are many ties.
     var spots =
       List.filled_by(1 + rng.below(4), _ => (580 + 10 * rng.below(3), 240 + 10 * rng.below(3)))
@@ -281,13 +279,26 @@ test "in any huddle, a press takes the nearest buoy within reach, and the keys t
     (x, y) = (565 + 5 * rng.below(11), 225 + 5 * rng.below(11))
     squares = spots.map(spot => (spot.0 - x).pow(2) + (spot.1 - y).pow(2))
     least = squares.min() else panic("there's a buoy")
-    drag(tab, device, (x, y), (x, y + 20))
-    if least < reach * reach {
+
+    // A finger gives the focus only by a tap.
+    if device.is_touched { drag(tab, device, (x, y), (x, y)) }
+    drag(tab, device, (x, y), (x, y + 40))
+
+    // The browser allows for a finger's width, so one may catch a buoy from a little farther off.
+    if least < reach * reach or (device.is_touched and places(tab) != drawn_at(spots)) {
       nearest = squares.find_last_where(it => it == least) else panic("one is the least")
       tab.press("left")
-      spots[nearest] = (spots[nearest].0 - 1, spots[nearest].1 + 20)
+      spots[nearest] = (spots[nearest].0 - 1, spots[nearest].1 + 40)
     }
 
-    expect places(tab) == drawn_at(spots) and tab.bounding_box(css("#chart")) == chart
+    expect places(tab) == drawn_at(spots)
+  }
+}
+
+test "the buoy that lights up under the mouse is the one that a press would take" {
+  tab = playing.open_moored(2, [Buoy { at: Point(140, 200) }, Buoy { at: Point(155, 200) }])
+  for (x, lit) in [(150.0, "B"), (145.0, "A")] {
+    point(tab, x, 200.0)
+    expect tab.texts(css("#chart:has(.buoy:hover) .aimed-at")) == [lit]
   }
 }

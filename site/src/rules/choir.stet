@@ -101,6 +101,29 @@ pub fn Choir.of(limits: Limits, buoys: [Buoy]) -> Choir? {
 
 pub fn Choir.has_room(self) -> Bool { @buoys.size < @limits.buoys }
 
+// The buoy whose center is nearest to a point. A tie goes to the later one, which is drawn on top.
+pub fn Choir.nearest_to(self, point: Point) -> Int? {
+  claim (result is none) == @buoys.is_empty()
+  claim if result is some(index) {
+    0 <= index < @buoys.size
+      and every other, buoy in @buoys {
+        (least, gap) = (squared_gap(@buoys[index].at, point), squared_gap(buoy.at, point))
+        if other > index { least < gap } else { least <= gap }
+      }
+  }
+
+  least = try @buoys.map(buoy => squared_gap(buoy.at, point)).min()
+  @buoys.find_last_where(buoy => squared_gap(buoy.at, point) == least)
+}
+
+// Distances are rounded, so they would make ties of their own.
+fn squared_gap(from: Point, to: Point) -> Int {
+  claim result == (to.x - from.x).pow(2) + (to.y - from.y).pow(2)
+
+  (across, down) = (to.x - from.x, to.y - from.y)
+  across * across + down * down
+}
+
 // Does nothing if there's no such buoy, or if the new one would break the limits.
 pub fn Choir.set(edit self, index: Int, buoy: Buoy) {
   claim @buoys.size == old @buoys.size and @limits == old @limits

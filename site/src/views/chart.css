@@ -19,7 +19,7 @@
 
 .buoy { cursor: grab; outline: none }
 .buoy:active { cursor: grabbing }
-.buoy:hover .grip { fill-opacity: 0.4 }
+#chart:has(.buoy:hover) .aimed-at .grip { fill-opacity: 0.4 }
 .buoy:focus-visible .grip { stroke: #fff; stroke-width: 1.5 }
 .buoy .grip { fill: var(--buoy); fill-opacity: 0.16 }
 .buoy .float { fill: var(--buoy); stroke: var(--night); stroke-width: 2 }

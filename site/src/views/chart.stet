@@ -1,4 +1,5 @@
 // The chart of the sea, with its sandbank, whales and buoys.
+import browser
 import ../advice
 import ../dragging
 import ../game
@@ -103,7 +104,7 @@ table direction_of(key: Str) -> Direction? {
   else         => none
 }
 
-// The empty `on.pointermove` makes a held buoy follow the pointer even outside the chart.
+// Having `on.pointermove` makes a held buoy follow the pointer even outside the chart.
 view BuoyMarker(index: Int, buoy: Buoy) {
   fn steer(event: KeyEvent) {
     direction = direction_of(event.key) else return
@@ -111,16 +112,27 @@ view BuoyMarker(index: Int, buoy: Buoy) {
     game.walk_buoy(index, direction, if event.shift { 10 } else { 1 })
   }
 
+  // The keys should move the buoy that was pressed, and not one that's drawn over it.
+  fn pass_on_focus(event: PointerEvent) {
+    if index == dragging.aimed_at { return }
+    event.prevent_default()
+    aimed = document.get_element_by_id("buoy-{dragging.aimed_at}") else return
+    aimed.focus(focus_visible: false, prevent_scroll: true)
+  }
+
   <g
+    id="buoy-{index}"
     class="buoy buoy-{index}"
+    class.aimed-at={index == dragging.aimed_at}
     class.silent={not is_sounding(buoy)}
     aria-label="Buoy {letter(index)}"
     role="button"
     tabindex="0"
     transform="translate({buoy.at.x} {buoy.at.y})"
     aria-description="Drag it, or use the arrow keys."
-    on.pointerdown={dragging.grab(index, buoy.at, event)}
-    on.pointermove={}
+    on.pointerdown={dragging.grab(event)}
+    on.pointermove={dragging.aim(event)}
+    on.mousedown={pass_on_focus(event)}
     on.keydown={steer(event)}
   >
     <circle class="grip" r="17"/>
