@@ -1,6 +1,9 @@
 import random
 import test_tabs { BrowserTab, css }
-import ../playing { ask_for_tip, buoys_shown, open_on, readings, tip_words }
+import ../playing {
+  ask_for_solution, says_helped, sing_for_prize, ask_for_tip, buoys_shown, open_on, readings,
+  tip_words,
+}
 
 with test_tabs
 
@@ -157,4 +160,31 @@ test "a touch that doesn't scroll sets a slider to where it ends, as one step of
       expect readings(tab) == first and tuning(tab).1 == thumbs and tab.is_disabled("Undo")
     }
   }
+}
+
+// Where the middle of a slider's thumb is, at an amount.
+fn thumb_at(tab: BrowserTab, slider: Str, amount: Int, most: Int) -> F64 {
+  8.0 + (tab.bounding_box(slider).width - 16.0) * F64(amount) / F64(most)
+}
+
+test "a slider that's held through Start over brings the help back with the solution's delay" {
+  set_time_limit(120s)
+  tab = open_on(:laptop, 1)
+  ask_for_solution(tab)
+  thumb = thumb_at(tab, "Delay of B", 41, 160)
+  tab.point_at("Delay of B", thumb, 12.0)
+  tab.pointer_down()
+  tab.press_in("Start over", "enter")
+  expect readings(tab)[2] == "0.80 ms"
+  tab.point_at("Delay of B", thumb, 13.0)
+  tab.pointer_up()
+  expect readings(tab)[2] == "2.05 ms" and says_helped(tab)
+  expect sing_for_prize(tab) == "A helped win, with no star."
+
+  tab.click("Start over")
+  tab.point_at("Delay of B", thumb_at(tab, "Delay of B", 16, 160), 12.0)
+  tab.pointer_down()
+  tab.point_at("Delay of B", thumb, 12.0)
+  tab.pointer_up()
+  expect readings(tab)[2] == "2.05 ms" and sing_for_prize(tab) == "That earns a star!"
 }
