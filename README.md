@@ -98,8 +98,9 @@ It's written in Stet, whose pages are experimental. It has been tried only in Ch
   reloads, tabs or damage.
 - A puzzle is *helped* once a tip proposes a change or a solution is shown, even if that's declined
   or undone. It stays so, in every tab, until Start over. If Undo or Redo brings back buoys from
-  before that Start over, it's helped again, until the next Start over. So it is if a drag that
-  began before it goes on afterward.
+  before that Start over, it's helped again, until the next Start over. So it is if a buoy or a
+  slider that was held before it is changed afterward, or if a tab that has missed it moves or tunes
+  one of the helped buoys that it still shows. Opening another puzzle lets go of a buoy or a slider.
 - A set that's kept while the puzzle is helped brings that help back with it, even after Start over.
   So does one whose record of help is damaged. Neither Bring back nor undoing it clears any help, so
   to earn a star with a set from before a tip, press Start over and then Bring back.
@@ -245,6 +246,7 @@ The proofs about singing and Keep also assume Stet's experimental model of a pag
   of window. test/tips.mjs checks that five of the slowest take under two seconds on the built page.
 - Given buoys stay helped while two tabs take tips, undo, redo, start over, reload and have their
   record of help damaged, at random.
+- A slider that's held through Start over brings its help back, by a mouse or a finger.
 - Each puzzle brings back its last kept set, and its help, while two tabs tune, keep, start over,
   change puzzles and reload at random. The buttons fit a window 320 wide. That the buoys are kept is
   said in a status region, which hasn't been tried with a real screen reader.

@@ -1,4 +1,4 @@
-// The buoy that a pointer is holding.
+// The buoy, or the sliders, that pointers are holding.
 import page
 import ./game
 import ./rules/sea { Point }
@@ -61,9 +61,29 @@ pub fn follow(event: PointerEvent) {
   game.move_buoy(held.buoy, Point.nearest(x, y))
 }
 
+// The pointers that came down on a slider while the puzzle was helped, and haven't lifted.
+var sliding_with_help = Set<Int>()
+
+pub fn grab_slider(event: PointerEvent) {
+  if event.button == 0 and game.is_helped { @sliding_with_help.add(event.id) }
+}
+
+// If Start over came while a slider was held, the pointer still marks an amount from before it.
+pub fn restore_help() {
+  if not @sliding_with_help.is_empty() { game.mark_as_helped() }
+}
+
+// Each puzzle has sliders of its own.
+task drop_the_sliders {
+  restart on game.number
+
+  @sliding_with_help.clear()
+}
+
 // The whole page calls this, so if a context menu takes a release, the next click ends the hold.
 pub fn release(event: PointerEvent) {
   if @hold?.pointer == event.id { @hold = none }
+  _ = @sliding_with_help.swap_remove(event.id)
 }
 
 // The page may never hear the release of a buoy that has gone.

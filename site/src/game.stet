@@ -209,8 +209,12 @@ fn retrace(take_step: fn(edit Attempt) -> Bool) {
 }
 
 fn change_buoy(index: Int, part_of: Gesture?, changed: fn(Buoy) -> Buoy) {
+  // The player is working from the buoys on show, though another tab may have started over.
+  was_helped = @is_helped
   change(part_of, (edit it) => {
-    if it.singers.buoys.get(index) is some(buoy) { it.singers.set(index, changed(buoy)) }
+    buoy = it.singers.buoys.get(index) else return
+    it.singers.set(index, changed(buoy))
+    if was_helped { it.is_helped = true }
   })
 }
 

@@ -8,7 +8,8 @@ import ../touch { Touch }
 
 pub view Controls() {
   <section aria-label="Buoys" tabindex="-1">
-    for index, buoy in game.singers.buoys key index { <BuoySettings index={index} buoy={buoy}/> }
+    // A new puzzle gets new sliders, so one that's being held can't go on to tune it.
+    for index, buoy in game.singers.buoys key (game.number, index) { <BuoySettings index={index} buoy={buoy}/> }
     <p id="helped" role="status">
       if game.is_helped {
         "You've had help here, so a win won't earn a star. To clear that, press Start over "
@@ -59,7 +60,13 @@ view Slider(name: Str, index: Int, amount: Int, most: Int, reading: Str, on.set:
   live label = "{name} of {letter(index)}"
   var finger: Touch? = none
 
+  fn set(wanted: Int) {
+    dragging.restore_help()
+    on.set(wanted)
+  }
+
   fn press(event: PointerEvent) {
+    dragging.grab_slider(event)
     @finger = if event.touch or event.pen { Touch(event) } else { none }
     if @finger is none { game.end_gesture() }
   }
@@ -72,13 +79,13 @@ view Slider(name: Str, index: Int, amount: Int, most: Int, reading: Str, on.set:
       if not was_sliding { game.end_gesture() }
     }
 
-    on.set(wanted)
+    set(wanted)
   }
 
   fn lift(event: PointerEvent) {
     tapped = @finger.take()?.tapped(event) else return
     game.end_gesture()
-    on.set(tapped)
+    set(tapped)
   }
 
   // An input that heard the moves itself would take the mouse from its own thumb.

@@ -1,5 +1,5 @@
 import random
-import test_tabs { BrowserTab, css }
+import test_tabs { BrowserTab, css, role }
 import ../playing {
   ask_for_solution, says_helped, sing_for_prize, ask_for_tip, buoys_shown, open_on, readings,
   tip_words,
@@ -196,7 +196,7 @@ test "nothing that's held through Start over can bring a given value back withou
   set_time_limit(240s)
   (slider, most) = each(("Delay of B", 160), ("Volume of B", 100), ("Rest of A", 2))
   (tab, other) = (open_on(:laptop, 8), open_on(:laptop, 8))
-  first = buoys_shown(tab)
+  (first, start_over) = (buoys_shown(tab), role(:button, "Start over"))
   for holder in Holder.all {
     for restart in Restart.all {
       // Puzzle 8's solution leaves A's rest alone, so that's set under cover of the help.
@@ -217,9 +217,9 @@ test "nothing that's held through Start over can bring a given value back withou
       }
 
       if restart == :in_another_tab {
-        other.click("Start over")
+        other.click(start_over)
       } else {
-        tab.press_in("Start over", "enter")
+        tab.press_in(start_over, "enter")
       }
 
       if restart == :before_a_round_trip {
@@ -236,9 +236,10 @@ test "nothing that's held through Start over can bring a given value back withou
       }
 
       for it in [tab, other] { expect says_helped(it) == (buoys_shown(it) != first) }
+      expect tab.value(slider) == other.value(slider)
 
       // Once it's let go, the player's own changes are free again.
-      tab.press_in("Start over", "enter")
+      tab.press_in(start_over, "enter")
       tab.press_in("Delay of B", "right")
       expect buoys_shown(tab) != first and not says_helped(tab)
     }
