@@ -1,9 +1,10 @@
 import json
 import test_tabs { css, wait }
 import ../playing {
-  ask_for_solution, open_logbook, open_puzzle, open_solution, readings, says_helped, sing_for_prize,
-  starred,
+  buoys_shown, point, ask_for_solution, open_logbook, open_puzzle, open_solution, readings,
+  says_helped, sing_for_prize, starred,
 }
+import ../rules/choir { letter }
 import ../rules/open_sea
 
 with test_tabs
@@ -86,4 +87,42 @@ test "a tab that has missed another's help earns no star" {
   )
   wait(2300ms)
   expect tab.texts(css("#prize")) == ["A helped win, with no star."] and starred(tab) == []
+}
+
+test "Previous leads back to a helped win in the open sea, which can still earn its star" {
+  set_time_limit(240s)
+  tab = open_puzzle(1)
+  tab.set_frame_rate(1)
+  tab.click("Open sea")
+  expect tab.is_visible("Open sea 1") and tab.is_disabled("Previous")
+  tab.click("Keep")
+  ask_for_solution(tab)
+  solution = buoys_shown(tab)
+  expect sing_for_prize(tab) == "A helped win, with no star."
+  tab.click("Puzzle 1")
+  expect not tab.is_visible("Previous")
+  for (control, number) in [("Open sea", 2), ("Open sea", 3), ("Previous", 2), ("Previous", 1)] {
+    tab.click(control)
+    expect tab.is_visible("Open sea {number}") and says_helped(tab) == (number == 1)
+  }
+
+  tab.reload()
+  expect tab.is_visible("Open sea 1") and tab.texts(css(".solved")) == ["Open sea"]
+  expect buoys_shown(tab) == solution and says_helped(tab)
+  tab.click("Bring back")
+  expect buoys_shown(tab) == ["translate(610 130) 0.00 ms 100%"]
+
+  tab.click("Start over")
+  tab.click("Moor B")
+  for index, buoy in open_sea.numbered(1).solution {
+    name = letter(index)
+    tab.hover("Buoy {name}")
+    tab.pointer_down()
+    point(tab, F64(buoy.at.x), F64(buoy.at.y))
+    tab.pointer_up()
+    tab.type("Delay of {name}", "{buoy.delay}")
+    tab.type("Volume of {name}", "{buoy.volume}")
+  }
+
+  expect buoys_shown(tab) == solution and sing_for_prize(tab) == "That earns a star!"
 }
