@@ -1,5 +1,5 @@
 import json
-import test_tabs { css, wait }
+import test_tabs { BrowserTab, css, wait }
 import ../playing {
   buoys_shown, point, ask_for_solution, open_logbook, open_puzzle, open_solution, readings,
   says_helped, sing_for_prize, starred,
@@ -125,4 +125,48 @@ test "Previous leads back to a helped win in the open sea, which can still earn 
   }
 
   expect buoys_shown(tab) == solution and sing_for_prize(tab) == "That earns a star!"
+}
+
+fn title(tab: BrowserTab) -> Text { tab.texts(css(".brief h2"))[0] }
+
+test "whichever puzzles of the open sea are solved, each can be opened again with its own star" {
+  set_time_limit(240s)
+  tab = open_puzzle(1)
+  tab.set_frame_rate(1)
+
+  // These are all the ways to have solved some of the first three. The even ones have stars.
+  for ways in 1..8 {
+    solved = [1, 2, 3].filter(number => ways / 2.pow(number - 1) % 2 == 1)
+    wins = solved.map(number => number + 10)
+    book = json.fill(`{"solved":?,"starred":?}`, wins, wins.filter(it => it % 2 == 0))
+    tab.store(:local, "logbook", book)
+    tab.reload()
+    while title(tab) != "Open sea 4" { tab.click(css(".open-sea")) }
+    for number in reverse 1..=3 {
+      tab.click("Previous")
+      expect title(tab) == "Open sea {number}" and tab.is_disabled("Previous") == (number == 1)
+      expect (tab.count(css(".solved")) == 1) == solved.has(number)
+      expect (starred(tab) == ["Open sea"]) == (solved.has(number) and number == 2)
+    }
+  }
+}
+
+test "Previous is only in the open sea, fits a window 320 wide, and stays under the finger" {
+  set_time_limit(120s)
+  tab = playing.open_on(:small_phone, 10)
+  expect not tab.is_visible("Previous")
+  tab.click("Open sea")
+  place = tab.bounding_box("Previous")
+  tab.store(:local, "logbook", `{"last_opened":1010}`)
+  tab.reload()
+  for number in [1000, 999] {
+    expect title(tab) == "Open sea {number}" and tab.bounding_box("Previous") == place
+    for neighbor in [css(".brief h2"), "Hint"] {
+      expect not place.overlaps(tab.bounding_box(neighbor))
+    }
+
+    expect not tab.overflows_horizontally(css("html"))
+      and not tab.overflows_horizontally(css(".brief"))
+    tab.tap("Previous")
+  }
 }
