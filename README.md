@@ -24,6 +24,7 @@ It's written in Stet, whose pages are experimental. It has been tried only in Ch
   tabs share them.
 - **Undo** takes back a run of changes to one setting, and singing ends a run. It's cleared by a
   reload, by leaving the puzzle, or by another tab's change to the same puzzle.
+- **Open sea** goes on to the next generated puzzle that isn't solved, and **Previous** goes back one.
 - **Keep** stores the buoys as they stand, and **Bring back** returns to them.
 
 ## The rules
@@ -54,6 +55,9 @@ It's written in Stet, whose pages are experimental. It has been tried only in Ch
 - **Scrolling never changes a buoy.** A finger or a pen sets a slider only by a tap, or once it has
   gone over 15 pixels sideways, and farther that way than up or down. A swipe stops no call,
   withdraws no tip and leaves Undo alone, and so does a touch that stops a gliding page.
+- **Every open-sea puzzle that's been solved can be opened again.** Previous opens the one numbered
+  just before, solved or not, with its own buoys, help, kept set and star. It's disabled in Open
+  sea 1, and the ten puzzles don't have it.
 - **Damage to one part of the logbook never costs another part, and never gives a win.** A puzzle
   whose saved buoys can't all be read starts from its first buoys, and keeps its win. An unreadable
   win is dropped alone. If the last opened puzzle can't be read, puzzle 1 opens.
@@ -122,8 +126,8 @@ It's written in Stet, whose pages are experimental. It has been tried only in Ch
   where puzzle 4 takes 4.
 - Undo isn't saved, so buoys that Start over, Bring back or a shown solution replaced are gone once
   it's cleared. Nothing brings back a kept set that Keep has replaced.
-- An open-sea puzzle's number always gives the same puzzle. **Open sea** goes on to the next that
-  isn't solved, and there's no list of the solved ones.
+- An open-sea puzzle's number always gives the same puzzle. There's no list of the solved ones, so
+  going a long way back takes a press of Previous for each.
 - Text that isn't a logbook at all starts afresh. That's anything but a JSON object, so it includes
   a logbook that's cut short. A value that's changed to another valid one can't be told from a real
   save, and if a puzzle's buoys are saved or kept twice, the first that can be read is used.
@@ -257,6 +261,7 @@ The proofs about singing and Keep also assume Stet's experimental model of a pag
 - The toolbar's buttons stay put when they're pressed at random, in five sizes of window.
 - Swipes of six shapes from a slider change nothing, and taps and sideways drags set it. The touches
   are Chromium's emulated ones, and no pen or real phone has been tried.
+- Previous reaches each of the first three open-sea puzzles, whichever of them are solved.
 - The chart leaves room to scroll by in a low window, and the focus never hides under it.
 - Each of the ten puzzles can be solved, and the first three of the open sea keep their whales. The
   hints of puzzles 1, 4, 5, 7 and 8 are each followed to a solution.

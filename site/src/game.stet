@@ -100,6 +100,13 @@ pub fn sail_on() {
   open(next)
 }
 
+pub live can_sail_back = @number > voyage.puzzles.size + 1
+
+// Goes to the open sea's puzzle before this one, solved or not.
+pub fn sail_back() {
+  if @can_sail_back { open(@number - 1) }
+}
+
 fn remembered_attempt() -> Attempt {
   Attempt { singers: remembered_choir(), is_helped: logbook.is_helped(@number) }
 }

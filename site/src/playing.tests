@@ -35,6 +35,12 @@ pub fn open_on(device: Device, number: Int) -> BrowserTab {
 
 pub fn middle(box: BoundingBox) -> (F64, F64) { (box.x + box.width / 2.0, box.y + box.height / 2.0) }
 
+// It goes by the middle, since a button shrinks a little for a moment when it's pressed.
+pub fn stands_at(tab: BrowserTab, target: Str, place: BoundingBox) -> Bool {
+  (now, before) = (middle(tab.bounding_box(target)), middle(place))
+  now.0.is_near(before.0, 0.01) and now.1.is_near(before.1, 0.01)
+}
+
 // Presses whatever is at that spot of the window, too late to be dropped as half of a double press.
 pub fn press_spot(tab: BrowserTab, device: Device, spot: (F64, F64)) {
   wait(600ms)

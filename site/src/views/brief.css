@@ -1,6 +1,10 @@
 section { display: grid; gap: 8px }
-header { display: flex; align-items: center; justify-content: space-between }
-h2 { margin: 0; font-size: 1.45rem; font-weight: 500; color: var(--gold) }
+header { display: flex; align-items: center }
+h2 { margin: 0 auto 0 0; font-size: 1.45rem; font-weight: 500; color: var(--gold) }
+
+/* Previous stays put, even if a long number takes the title on to a second line. */
+header > :global(button) { flex: none; align-self: start }
+
 p { margin: 0; line-height: 1.45 }
 dl { display: grid; grid-template-columns: auto 1fr; align-items: center; gap: 4px 10px; margin: 0 }
 dt { color: var(--dim); font-size: 0.82rem; font-weight: 400 }

@@ -1,3 +1,4 @@
+import icons { Icon }
 import ../game
 import ../rules/song { Note }
 import ./help { Hint }
@@ -6,7 +7,15 @@ pub view Brief() {
   live called = game.puzzle.scene.whales[0]
 
   <section class="brief">
-    <header><h2>{game.puzzle.title}</h2><Hint/></header>
+    <header>
+      <h2>{game.puzzle.title}</h2>
+      if game.is_open_sea {
+        <button class="small ghost" disabled={not game.can_sail_back} on.click={game.sail_back()}>
+          <Icon name={icons.arrow_left}/>"Previous"
+        </button>
+      }
+      <Hint/>
+    </header>
     <p>{game.puzzle.brief}</p>
     <dl>
       <dt>"Each buoy sings"</dt>

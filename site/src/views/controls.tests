@@ -1,7 +1,7 @@
 import random
 import test_tabs { BrowserTab, css, wait }
 import ../playing {
-  Device, middle, open_on, press_spot, SilentSpeaker, ask_for_solution, ask_for_tip, says_helped,
+  stands_at, Device, middle, open_on, press_spot, SilentSpeaker, ask_for_solution, ask_for_tip, says_helped,
   starred, tip_words, buoys_shown, open_logbook, open_puzzle, point, readings, sing, sing_for_prize,
 }
 import ../speaker { Speaker }
@@ -402,7 +402,7 @@ test "no button that changes the buoys moves any of them, whatever comes and goe
 
     (pressed, places) = (tab.bounding_box(button), always_there.map(it => tab.bounding_box(it)))
     press_spot(tab, device, middle(pressed))
-    expect always_there.map(it => tab.bounding_box(it)) == places
+    for i, it in always_there { expect stands_at(tab, it, places[i]) }
     expect not tab.bounding_boxes(css(".settings")).any(it => it.overlaps(pressed))
   }
 }

@@ -158,15 +158,15 @@ test "Previous is only in the open sea, fits a window 320 wide, and stays under 
   tab.click("Open sea")
   place = tab.bounding_box("Previous")
   tab.store(:local, "logbook", `{"last_opened":1010}`)
-  tab.reload()
+  tab.visit("/")
   for number in [1000, 999] {
-    expect title(tab) == "Open sea {number}" and tab.bounding_box("Previous") == place
+    expect title(tab) == "Open sea {number}" and playing.stands_at(tab, "Previous", place)
     for neighbor in [css(".brief h2"), "Hint"] {
       expect not place.overlaps(tab.bounding_box(neighbor))
     }
 
     expect not tab.overflows_horizontally(css("html"))
       and not tab.overflows_horizontally(css(".brief"))
-    tab.tap("Previous")
+    playing.press_spot(tab, :small_phone, playing.middle(place))
   }
 }
