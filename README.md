@@ -46,9 +46,9 @@ It's written in Stet, whose pages are experimental. It has been tried only in Ch
 - **A held buoy follows only the finger that holds it, until that finger lifts.** Another finger
   that comes down meanwhile moves no buoy or slider, and the drag is one step of Undo. The keys
   still work during a drag.
-- **A press acts on what it was aimed at.** Undo, Redo, Moor, Haul in, Start over and Bring back
-  stand above all that they change, so none of them moves as buoys, tips and outcomes come and go.
-  The page leaves room at its foot rather than scroll back.
+- **A press acts on what it was aimed at.** Undo, Redo, Moor, Haul in, Start over and Bring back are
+  in a toolbar above all that they change, so none of them moves as buoys, tips and outcomes come
+  and go. The page leaves room at its foot rather than scroll back.
 - A press that's within reach of several buoys takes the one whose center is nearest, and a click
   or a tap gives that one the focus. A tie goes to the later letter. The press counts as on the
   nearest whole unit of the chart.
@@ -126,6 +126,9 @@ It's written in Stet, whose pages are experimental. It has been tried only in Ch
   where puzzle 4 takes 4.
 - Undo isn't saved, so buoys that Start over, Bring back or a shown solution replaced are gone once
   it's cleared. Nothing brings back a kept set that Keep has replaced.
+- Each beat that a rest changes by is its own step of Undo, even in one drag. So is each movement,
+  if a finger that's already sliding goes on while another drags a buoy.
+- On a phone, the toolbar scrolls away with the brief, so Undo can be a swipe from the last sliders.
 - An open-sea puzzle's number always gives the same puzzle. There's no list of the solved ones, so
   going a long way back takes a press of Previous for each.
 - Text that isn't a logbook at all starts afresh. That's anything but a JSON object, so it includes
@@ -275,6 +278,6 @@ tip.stet. The files in site/src hold the state, and site/src/views draws it.
 
 The page uses Stet's look, icons, tabs, dialog, tooltips, shortcuts and extra/undo. It leaves out
 extra/zoomable, since the whole sea has to stay in view and a drag moves a buoy; extra/data_table,
-since the buoys' rows are sliders with nothing to sort or filter; and toasts, since an outcome, or
-the word that the buoys are kept, should stay until the buoys change. A tip isn't a dialog, since
-that would cover the chart and lock it.
+since the buoys' rows are sliders with nothing to sort or filter; range_slider, which has two thumbs;
+and toasts, since an outcome, or the word that the buoys are kept, should stay until the buoys
+change. A tip isn't a dialog, since that would cover the chart and lock it.

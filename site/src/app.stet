@@ -27,8 +27,9 @@ claim before logbook.record_call(_, _, _) { playback.play_through returned _ }
 claim never uses logbook.record_kept except [game.keep]
 
 view Page() {
-  // How far the page was scrolled when the toolbar was last pressed. It stays long enough for that,
-  // or losing a buoy or a tip would pull the window back, and move the toolbar.
+  // How far the page was scrolled when the toolbar was last pressed. The page stays tall enough to
+  // be scrolled that far, or losing a buoy or a tip would pull the window back and move the
+  // toolbar.
   var scrolled = 0.0
 
   <div

@@ -15,12 +15,12 @@ pub fn open_puzzle(number: Int) -> BrowserTab {
 }
 
 // A laptop has a mouse, and the others have touch screens.
-pub table Device | width: Int | height: Int | is_touched: Bool {
-  laptop | 1366 | 768 | false
-  low_laptop | 1366 | 600 | false
-  phone | 390 | 844 | true
-  small_phone | 320 | 568 | true
-  phone_on_its_side | 844 | 340 | true
+pub table Device    | width: Int | height: Int | is_touched: Bool {
+  laptop            | 1366       | 768         | false
+  low_laptop        | 1366       | 600         | false
+  phone             | 390        | 844         | true
+  small_phone       | 320        | 568         | true
+  phone_on_its_side | 844        | 340         | true
 }
 
 pub fn open_on(device: Device, number: Int) -> BrowserTab {
@@ -33,7 +33,9 @@ pub fn open_on(device: Device, number: Int) -> BrowserTab {
   tab
 }
 
-pub fn middle(box: BoundingBox) -> (F64, F64) { (box.x + box.width / 2.0, box.y + box.height / 2.0) }
+pub fn middle(box: BoundingBox) -> (F64, F64) {
+  (box.x + box.width / 2.0, box.y + box.height / 2.0)
+}
 
 // It goes by the middle, since a button shrinks a little for a moment when it's pressed.
 pub fn stands_at(tab: BrowserTab, target: Str, place: BoundingBox) -> Bool {

@@ -36,7 +36,9 @@ pub fn Touch.ask_for(edit self, amount: Int) {
 // it only came to stop a gliding page.
 pub fn Touch.tapped(self, lift: PointerEvent) -> Int? {
   has_glided = not top_of_slider(lift).is_near(top_of_slider(@landing), 0.5)
-  if @intent == :unknown and max(@across, @down) <= slop and not has_glided { @held_back } else { none }
+  has_wandered = max(@across, @down) > slop
+  if @intent != :unknown or has_wandered or has_glided { return none }
+  @held_back
 }
 
 fn top_of_slider(event: PointerEvent) -> F64 { event.client_y - event.y }

@@ -105,11 +105,10 @@ pub fn Choir.has_room(self) -> Bool { @buoys.size < @limits.buoys }
 pub fn Choir.nearest_to(self, point: Point) -> Int? {
   claim (result is none) == @buoys.is_empty()
   claim if result is some(index) {
-    0 <= index < @buoys.size
-      and every other, buoy in @buoys {
-        (least, gap) = (squared_gap(@buoys[index].at, point), squared_gap(buoy.at, point))
-        if other > index { least < gap } else { least <= gap }
-      }
+    0 <= index < @buoys.size and every other, buoy in @buoys {
+      (least, gap) = (squared_gap(@buoys[index].at, point), squared_gap(buoy.at, point))
+      if other > index { least < gap } else { least <= gap }
+    }
   }
 
   least = try @buoys.map(buoy => squared_gap(buoy.at, point)).min()

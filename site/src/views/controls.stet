@@ -9,7 +9,9 @@ import ../touch { Touch }
 pub view Controls() {
   <section aria-label="Buoys" tabindex="-1">
     // A new puzzle gets new sliders, so one that's being held can't go on to tune it.
-    for index, buoy in game.singers.buoys key (game.number, index) { <BuoySettings index={index} buoy={buoy}/> }
+    for index, buoy in game.singers.buoys key (game.number, index) {
+      <BuoySettings index={index} buoy={buoy}/>
+    }
     <p id="helped" role="status">
       if game.is_helped {
         "You've had help here, so a win won't earn a star. To clear that, press Start over "
@@ -88,7 +90,7 @@ view Slider(name: Str, index: Int, amount: Int, most: Int, reading: Str, on.set:
     set(tapped)
   }
 
-  // An input that heard the moves itself would take the mouse from its own thumb.
+  // With `on.pointermove` too, the input would capture the mouse, which its own thumb needs.
   <div
     class="slider"
     class.locked={dragging.is_holding}

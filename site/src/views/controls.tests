@@ -1,8 +1,9 @@
 import random
 import test_tabs { BrowserTab, css, wait }
 import ../playing {
-  stands_at, Device, middle, open_on, press_spot, SilentSpeaker, ask_for_solution, ask_for_tip, says_helped,
-  starred, tip_words, buoys_shown, open_logbook, open_puzzle, point, readings, sing, sing_for_prize,
+  stands_at, Device, middle, open_on, press_spot, SilentSpeaker, ask_for_solution, ask_for_tip,
+  says_helped, starred, tip_words, buoys_shown, open_logbook, open_puzzle, point, readings, sing,
+  sing_for_prize,
 }
 import ../speaker { Speaker }
 
