@@ -128,12 +128,15 @@ It's written in Stet, whose pages are experimental. It has been tried only in Ch
   it's cleared. Nothing brings back a kept set that Keep has replaced.
 - Each beat that a rest changes by is its own step of Undo, even in one drag. So is each movement,
   if a finger that's already sliding goes on while another drags a buoy.
+- A mouse can press Undo while a finger holds a buoy.
 - On a phone, the toolbar scrolls away with the brief, so Undo can be a swipe from the last sliders.
 - An open-sea puzzle's number always gives the same puzzle. There's no list of the solved ones, so
   going a long way back takes a press of Previous for each.
 - Text that isn't a logbook at all starts afresh. That's anything but a JSON object, so it includes
   a logbook that's cut short. A value that's changed to another valid one can't be told from a real
   save, and if a puzzle's buoys are saved or kept twice, the first that can be read is used.
+- A saved or kept buoy whose delay, volume or rest is missing or misspelled gets that setting's
+  default, and doesn't count as unreadable.
 - The search for one buoy to move or moor can miss. It tries places on a grid 3 units apart, where
   the sea is 720 wide, with every delay and rest. It ranks them by steady waves, and hears out only
   the best 100.
