@@ -152,3 +152,15 @@ test "Nod sleeps on at 30" {
   expect tab.texts(css(".figures"))[1] == "Hears 30, wakes over 31"
   expect sing(tab) == "Sol answers! Nobody wakes." and tab.texts(css(".solved")) == ["7"]
 }
+
+test "puzzle 1 goes just as README.md shows" {
+  set_time_limit(120s)
+  tab = open_tab("/")
+  tab.set_frame_rate(2)
+  expect tab.texts(css(".figures")) == ["Faintest note 6, needs 80", "Hears 106, wakes over 20"]
+  tab.type("Delay of B", "41")
+  expect readings(tab)[2] == "2.05 ms"
+  expect tab.texts(css(".figures")) == ["Faintest note 91, needs 80", "Hears 2, wakes over 20"]
+  expect sing(tab) == "Luna answers! Nobody wakes."
+  expect tab.texts(css("#prize")) == ["That earns a star!"]
+}

@@ -302,3 +302,12 @@ test "the buoy that lights up under the mouse is the one that a press would take
     expect tab.texts(css("#chart:has(.buoy:hover) .aimed-at")) == [lit]
   }
 }
+
+test "a mouse can press Undo while a finger holds a buoy" {
+  tab = open_puzzle(1)
+  tab.finger_down(css("#chart"), 130.0, 208.0)
+  tab.finger_move(css("#chart"), 120.0, 204.0)
+  expect tab.attribute("Buoy B", "transform") == "translate(120 204)"
+  tab.click("Undo")
+  expect tab.attribute("Buoy B", "transform") == "translate(130 208)"
+}

@@ -408,3 +408,25 @@ test "a kept set counts as helped if its record of help is missing or repeated" 
     else panic("it's a logbook")
   expect book.kept.get(2) == Kept { buoys: [Buoy { at: sea.Point(1, 2) }], is_helped: true }
 }
+
+test "of two kept sets for one puzzle, the first that can be read is used" {
+  book = read_logbook(
+    `{"kept":[[2,{"buoys":[0]}],[2,{"buoys":[],"is_helped":false}],[2,{"buoys":[],"is_helped":true}]]}`
+  ) else panic("it's a logbook")
+  expect book.kept.get(2) == Kept { buoys: [], is_helped: false }
+}
+
+test "a saved buoy whose settings are missing gets their defaults, and isn't helped for that" {
+  tab = open_logbook(
+    `{"buoys":[[1,[{"at":{"x":130,"y":152},"delay":0,"volume":70,"rests":0},`
+      + `{"at":{"x":130,"y":208}}]]],"helped":[[1,false]]}`
+  )
+  expect readings(tab) == ["0.00 ms", "70%", "0.00 ms", "100%"] and not playing.says_helped(tab)
+}
+
+test "a kept buoy's misspelled setting gets its default" {
+  book = read_logbook(
+    `{"kept":[[2,{"buoys":[{"at":{"x":1,"y":2},"dalay":41}],"is_helped":false}]]}`
+  ) else panic("it's a logbook")
+  expect book.kept.get(2) == Kept { buoys: [Buoy { at: sea.Point(1, 2) }], is_helped: false }
+}

@@ -269,3 +269,46 @@ test "a tab that has missed Start over can't step from a given value without its
     expect readings(tab)[2] == "2.00 ms" and says_helped(tab)
   }
 }
+
+test "a finger that wanders 10 pixels on a thumb changes nothing, and adds no step to Undo" {
+  set_time_limit(120s)
+  tab = open_on(:phone, 8)
+  tab.type("Delay of B", "80")
+  trace_on(tab, "Delay of B", 0.5, [(10.0, 0.0)])
+  tab.finger_up()
+  expect readings(tab)[3] == "4.00 ms"
+  tab.click("Undo")
+  expect readings(tab)[3] == "0.00 ms" and tab.is_disabled("Undo")
+}
+
+test "a held buoy or slider brings its help back only with a change of its own kind" {
+  set_time_limit(120s)
+  tab = open_on(:laptop, 1)
+  for (held, nudged, is_helped) in [
+    ("Buoy B", "Delay of A", false),
+    ("Buoy B", "Buoy A", false),
+    ("Delay of B", "Buoy A", false),
+    ("Delay of B", "Delay of A", true),
+  ] {
+    ask_for_solution(tab)
+    tab.hover(held)
+    tab.pointer_down()
+    tab.press_in(role(:button, "Start over"), "enter")
+    first = buoys_shown(tab)
+    tab.press_in(nudged, "right")
+    expect buoys_shown(tab) != first and says_helped(tab) == is_helped
+    tab.pointer_up()
+  }
+}
+
+test "a buoy that an unheard Start over took away brings its help back only if it was held" {
+  set_time_limit(120s)
+  is_held = each(false, true)
+  tab = open_on(:laptop, 2)
+  ask_for_solution(tab)
+  tab.hover("Buoy B")
+  if is_held { tab.pointer_down() }
+  tab.store(:local, "logbook", `{"helped":[[2,false]]}`, is_heard: false)
+  if is_held { playing.point(tab, 140.0, 180.0) } else { tab.press_in("Buoy B", "right") }
+  expect buoys_shown(tab) == ["translate(140 200) 0.00 ms 100%"] and says_helped(tab) == is_held
+}
