@@ -1,8 +1,9 @@
 // The puzzle that's open, and what the player has done with it.
 import extra/undo
-import ./logbook { Kept }
+import ./logbook
 import ./rules/choir { Buoy, Choir, Limits }
 import ./rules/open_sea
+import ./rules/records { Kept }
 import ./rules/sea { Direction, Point }
 import ./rules/voyage
 

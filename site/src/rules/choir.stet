@@ -23,7 +23,7 @@ pub data Change { index: Size, buoy: Buoy }
 pub fn Change.made_to(self, buoys: [Buoy]) -> List<Buoy> {
   require @index <= buoys.size
   claim result.size == max(buoys.size, @index + 1) and result[@index] == @buoy
-  claim every other, kept in buoys { other == @index or result[other] == kept }
+  claim every other, before in buoys { other == @index or result[other] == before }
 
   var changed: List<Buoy> = buoys
   if @index < changed.size { changed[@index] = @buoy } else { changed.push(@buoy) }

@@ -23,7 +23,9 @@ pub fn for_buoys(puzzle: Puzzle, singers: Choir) -> Tip? {
       and tip.singers.buoys.size == max(singers.buoys.size, tip.change.index + 1)
       and tip.singers.buoys.size <= singers.buoys.size + 1
       and tip.singers.buoys[tip.change.index] == tip.change.buoy
-      and every i, kept in singers.buoys { i == tip.change.index or tip.singers.buoys[i] == kept }
+      and every i, before in singers.buoys {
+        i == tip.change.index or tip.singers.buoys[i] == before
+      }
   }
 
   // Its figures and verdict are those of the whales themselves.
