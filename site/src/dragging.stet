@@ -1,6 +1,7 @@
 // The buoy, or the sliders, that pointers are holding.
 import page
 import ./game
+import ./history
 import ./rules/sea { Point }
 
 // The buoy moves as far as the pointer has since it was pressed, so it doesn't jump when it's held.
@@ -36,7 +37,7 @@ pub fn grab(event: PointerEvent) {
   if @hold is some(held) and held.pointer != event.id { return }
   @hold = none
   aim(event)
-  game.end_gesture()
+  history.end_gesture()
   @hold = Hold {
     puzzle: game.number,
     buoy: @aimed_at,

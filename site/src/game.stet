@@ -1,9 +1,9 @@
 // The puzzle that's open, and what the player has done with it.
-import extra/undo
+import ./history { Gesture }
 import ./logbook
-import ./rules/choir { Buoy, Choir, Limits }
+import ./rules/attempt { Attempt }
+import ./rules/choir { Buoy, Choir }
 import ./rules/open_sea
-import ./rules/records { Kept }
 import ./rules/sea { Direction, Point }
 import ./rules/voyage
 
@@ -15,38 +15,6 @@ pub live puzzle = if @is_open_sea {
   open_sea.numbered(@number - voyage.puzzles.size)
 } else {
   voyage.puzzles[@number - 1]
-}
-
-// Buoys are saved, undone and redone together with whether they had help, so they can't lose that.
-data Attempt { singers: Choir, is_helped: Bool }
-
-// Being offered help changes nothing that Undo could take back.
-fn Attempt.is_a_step_from(self, before: Attempt) -> Bool {
-  @singers != before.singers or (before.is_helped and not @is_helped)
-}
-
-// Returns none if the set breaks the limits, or is empty, since the last buoy can't be hauled in.
-fn Attempt.from_kept(set: Kept, limits: Limits) -> Attempt? {
-  claim (result is not none) == (set.buoys.size > 0 and limits.allow(set.buoys))
-  claim if result is some(it) {
-    it.singers.buoys == set.buoys and it.singers.limits == limits and it.is_helped == set.is_helped
-  }
-
-  if set.buoys.is_empty() { return none }
-  Attempt { singers: try Choir.of(limits, set.buoys), is_helped: set.is_helped }
-}
-
-fn Attempt.go_back_to(edit self, kept: Attempt) {
-  claim @singers == kept.singers
-
-  // Buoys that had help come back with it, and only Start over clears any.
-  claim @is_helped == (old @is_helped or (kept.is_helped and kept.singers != old @singers))
-
-  // Whatever it changes, it's a step for Undo to take back.
-  claim self == old self or @is_a_step_from(old self)
-
-  if kept.singers == @singers { return }
-  self = Attempt { ..kept, is_helped: kept.is_helped or @is_helped }
 }
 
 var attempt = remembered_attempt()
@@ -75,22 +43,12 @@ pub live beats = @puzzle.scene.beats(@singers)
 // The water can show every beat at once, while the close-up stays on its own.
 pub var shows_all_beats = false
 
-var history = undo.History<Attempt>.new()
-
-// A run of changes to one setting of one buoy, such as a drag, is undone as one step.
-type Gesture = moving(Int) | delaying(Int) | fading(Int)
-var gesture: Gesture? = none
-
-pub live can_undo = @history.can_undo()
-pub live can_redo = @history.can_redo()
-
 pub fn open(wanted: Int) {
   if wanted == @number { return }
   @number = wanted
   @attempt = remembered_attempt()
   (@listener, @beat, @shows_all_beats) = (0, 0, false)
-  @history.clear()
-  end_gesture()
+  history.clear()
   logbook.record_opening(wanted)
 }
 
@@ -128,11 +86,7 @@ pub fn catch_up() {
   logbook.read_again()
   saved = remembered_attempt()
   if saved == @attempt { return }
-  if saved.is_a_step_from(@attempt) {
-    @history.clear()
-    end_gesture()
-  }
-
+  if saved.is_a_step_from(@attempt) { history.clear() }
   @attempt = saved
 }
 
@@ -164,17 +118,18 @@ pub fn set_volume(index: Int, percent: Int) {
   change_buoy(index, :fading(index), buoy => Buoy { ..buoy, volume })
 }
 
+// Unlike a delay or a volume, each change of a rest is a step of Undo, even within one drag.
 pub fn set_rests(index: Int, beats: Int) {
   rests = choir.Rests.of(beats) else return
-  change_buoy(index, none, buoy => Buoy { ..buoy, rests })
+  change_buoy(index, :alone, buoy => Buoy { ..buoy, rests })
 }
 
-pub fn moor() { change(none, (edit it) => it.singers.moor()) }
+pub fn moor() { change(:alone, (edit it) => it.singers.moor()) }
 
-pub fn haul_in() { change(none, (edit it) => it.singers.haul_in()) }
+pub fn haul_in() { change(:alone, (edit it) => it.singers.haul_in()) }
 
 pub fn start_over() {
-  change(none, (edit it) => it = Attempt { singers: @puzzle.starting_choir(), is_helped: false })
+  change(:alone, (edit it) => it = Attempt { singers: @puzzle.starting_choir(), is_helped: false })
 }
 
 // It doesn't catch up first, or it could keep buoys that the player has never seen.
@@ -185,7 +140,7 @@ pub fn keep() {
 }
 
 pub fn bring_back() {
-  change(none, (edit it) => {
+  change(:alone, (edit it) => {
     if @kept is some(set) { it.go_back_to(set) }
   })
 }
@@ -193,49 +148,40 @@ pub fn bring_back() {
 pub fn show_solution() { take_help(@puzzle.solving_choir()) }
 
 pub fn take_help(given: Choir) {
-  change(none, (edit it) => it = Attempt { singers: given, is_helped: true })
+  change(:alone, (edit it) => it = Attempt { singers: given, is_helped: true })
 }
 
-pub fn mark_as_helped() { change(none, (edit it) => it.is_helped = true) }
+pub fn mark_as_helped() { change(:alone, (edit it) => it.is_helped = true) }
 
-pub fn end_gesture() { @gesture = none }
+pub fn step_back() { retrace((edit it) => history.go_back(edit it)) }
 
-pub fn step_back() { retrace((edit it) => @history.undo(edit it)) }
-
-pub fn step_forward() { retrace((edit it) => @history.redo(edit it)) }
+pub fn step_forward() { retrace((edit it) => history.go_forward(edit it)) }
 
 // Undo and Redo can bring help back, but only Start over clears it.
 fn retrace(take_step: fn(edit Attempt) -> Bool) {
   catch_up()
   var retraced = copy @attempt
-  if take_step(edit retraced) {
-    @attempt = Attempt { ..retraced, is_helped: retraced.is_helped or @is_helped }
-    remember_buoys()
-  }
-
-  end_gesture()
+  if not take_step(edit retraced) { return }
+  @attempt = Attempt { ..retraced, is_helped: retraced.is_helped or @is_helped }
+  remember_buoys()
 }
 
-fn change_buoy(index: Int, part_of: Gesture?, changed: fn(Buoy) -> Buoy) {
+fn change_buoy(index: Int, gesture: Gesture, changed: fn(Buoy) -> Buoy) {
   // The player is working from the buoys on show, though another tab may have started over.
   was_helped = @is_helped
-  change(part_of, (edit it) => {
+  change(gesture, (edit it) => {
     buoy = it.singers.buoys.get(index) else return
     it.singers.set(index, changed(buoy))
     if was_helped { it.is_helped = true }
   })
 }
 
-fn change(part_of: Gesture?, make_change: fn(edit Attempt)) {
+fn change(gesture: Gesture, make_change: fn(edit Attempt)) {
   catch_up()
   var changed = copy @attempt
   make_change(edit changed)
   if changed == @attempt { return }
-  if changed.is_a_step_from(@attempt) {
-    if part_of is none or part_of != @gesture { @history.record(@attempt) }
-    @gesture = part_of
-  }
-
+  if changed.is_a_step_from(@attempt) { history.record(@attempt, gesture) }
   @attempt = changed
   remember_buoys()
 }

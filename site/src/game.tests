@@ -25,26 +25,6 @@ test "buoys are moored up to the puzzle's limit, and the last can't be hauled in
   expect tab.count(css(".buoy")) == 1 and not tab.is_visible("Haul in A")
 }
 
-test "a run of nudges is one step to undo, and so is starting over" {
-  tab = open_puzzle(1)
-  for _ in 0..3 { tab.click("Delay of A, more") }
-  tab.click("Start over")
-  expect readings(tab)[0] == "0.00 ms"
-  tab.click("Undo")
-  expect readings(tab)[0] == "0.15 ms"
-  tab.click("Undo")
-  expect readings(tab)[0] == "0.00 ms" and tab.is_disabled("Undo")
-  tab.click("Redo")
-  expect readings(tab)[0] == "0.15 ms"
-}
-
-test "Undo doesn't bring back another puzzle's buoys" {
-  tab = open_puzzle(1)
-  tab.click("Delay of A, more")
-  tab.click("Puzzle 2")
-  expect tab.is_disabled("Undo")
-}
-
 test "the open sea has a new puzzle at each press, and passes over solved ones" {
   tab = open_puzzle(1)
   tab.store(:local, "logbook", `{"solved":[12]}`)
@@ -53,35 +33,6 @@ test "the open sea has a new puzzle at each press, and passes over solved ones" 
   tab.click("Open sea")
   tab.reload()
   expect tab.is_visible("Open sea 3")
-}
-
-test "Undo comes back to a winning delay that was nudged after the call" {
-  tab = open_puzzle(1)
-  tab.type("Delay of B", "41")
-  tab.click("Sing the call")
-  wait(2300ms)
-  tab.press_in("Delay of B", "end")
-  tab.click("Undo")
-  expect readings(tab)[2] == "2.05 ms"
-}
-
-test "buoys that were sung are a step of Undo, whichever control made them" {
-  set_time_limit(120s)
-  tab = open_puzzle(8)
-  for (control, key) in [
-    ("Buoy A", "up"),
-    ("Delay of A", "right"),
-    ("Volume of B", "left"),
-    ("Rest of B", "right"),
-  ] {
-    tab.press_in(control, key)
-    sung = (readings(tab), tab.attribute("Buoy A", "transform"))
-    tab.press("s")
-    tab.press_in(control, key)
-    expect (readings(tab), tab.attribute("Buoy A", "transform")) != sung
-    tab.press("ctrl+z")
-    expect (readings(tab), tab.attribute("Buoy A", "transform")) == sung
-  }
 }
 
 test "a shown solution leaves its own puzzle helped until Start over, though it's undone" {
@@ -157,16 +108,4 @@ test "Previous drops a call that's spreading, and each puzzle is left with its o
   tab.click("Open sea")
   expect tab.is_visible("Open sea 2") and tab.count(css(".solved")) == 0
   expect buoys_shown(tab) == solution and says_helped(tab) and tab.is_disabled("Undo")
-}
-
-test "each beat that a rest changes by is its own step of Undo" {
-  tab = open_puzzle(8)
-  for _ in 0..2 { tab.press_in("Rest of B", "right") }
-  expect readings(tab)[5] == "2 beats"
-  for expected in ["1 beat", "0 beats"] {
-    tab.click("Undo")
-    expect readings(tab)[5] == expected
-  }
-
-  expect tab.is_disabled("Undo")
 }

@@ -1,5 +1,6 @@
 // What's being played, and how far it has got.
 import ./game
+import ./history
 import ./logbook
 import ./rules/hearing
 import ./rules/song { beat_ticks, ticks_per_ms }
@@ -53,7 +54,7 @@ pub action sing() {
   restart if running
 
   // Undo can then come back to the buoys that were sung.
-  game.end_gesture()
+  history.end_gesture()
 
   Speaker.stop()
   Speaker.wake()

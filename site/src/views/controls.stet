@@ -2,6 +2,7 @@
 import icons { Icon }
 import ../dragging
 import ../game
+import ../history
 import ../rules/choir { Buoy, letter }
 import ../rules/song
 import ../touch { Touch }
@@ -70,7 +71,7 @@ view Slider(name: Str, index: Int, amount: Int, most: Int, reading: Str, on.set:
   fn press(event: PointerEvent) {
     dragging.grab_slider(event)
     @finger = if event.touch or event.pen { Touch(event) } else { none }
-    if @finger is none { game.end_gesture() }
+    if @finger is none { history.end_gesture() }
   }
 
   fn slide_to(wanted: Int) {
@@ -78,7 +79,7 @@ view Slider(name: Str, index: Int, amount: Int, most: Int, reading: Str, on.set:
       was_sliding = it.is_sliding()
       it.ask_for(wanted)
       if not it.is_sliding() { return }
-      if not was_sliding { game.end_gesture() }
+      if not was_sliding { history.end_gesture() }
     }
 
     set(wanted)
@@ -86,7 +87,7 @@ view Slider(name: Str, index: Int, amount: Int, most: Int, reading: Str, on.set:
 
   fn lift(event: PointerEvent) {
     tapped = @finger.take()?.tapped(event) else return
-    game.end_gesture()
+    history.end_gesture()
     set(tapped)
   }
 

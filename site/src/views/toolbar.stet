@@ -3,6 +3,7 @@
 import icons { Icon }
 import ../dragging
 import ../game
+import ../history
 import ../rules/choir { letter }
 
 pub view Toolbar(...section) {
@@ -26,7 +27,7 @@ pub view Toolbar(...section) {
         class="small ghost icon end"
         aria-label="Undo"
         data-tip="Undo"
-        disabled={not game.can_undo}
+        disabled={not history.can_undo}
         on.click={game.step_back()}
       >
         <Icon name={icons.undo_2}/>
@@ -35,7 +36,7 @@ pub view Toolbar(...section) {
         class="small ghost icon"
         aria-label="Redo"
         data-tip="Redo"
-        disabled={not game.can_redo}
+        disabled={not history.can_redo}
         on.click={game.step_forward()}
       >
         <Icon name={icons.redo_2}/>
