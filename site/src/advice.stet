@@ -1,4 +1,6 @@
 // The tip that the player has asked for.
+import ./changes
+import ./course
 import ./game
 import ./rules/choir { Choir }
 import ./rules/tip { Tip }
@@ -12,7 +14,7 @@ pub live shown: Advice? = if @given is some(advice) and still_holds(advice) { ad
 
 // Advice is only for the buoys that it was given for, and a tip doesn't outlast Start over.
 fn still_holds(advice: Advice) -> Bool {
-  advice.puzzle == game.number
+  advice.puzzle == course.number
     and advice.singers == game.singers
     and (advice.tip is none or game.is_helped)
 }
@@ -26,15 +28,15 @@ task withdraw {
 
 pub fn ask() {
   game.catch_up()
-  found = tip.for_buoys(game.puzzle, game.singers)
-  @given = Advice { puzzle: game.number, singers: game.singers, tip: found }
-  if found is not none { game.mark_as_helped() }
+  found = tip.for_buoys(course.puzzle, game.singers)
+  @given = Advice { puzzle: course.number, singers: game.singers, tip: found }
+  if found is not none { changes.mark_as_helped() }
 }
 
 pub fn follow() {
   game.catch_up()
   taken = @shown?.tip else return
-  game.take_help(taken.singers)
+  changes.take_help(taken.singers)
   if taken.solves { close() } else { ask() }
 }
 

@@ -2,10 +2,12 @@ import page
 import widgets/tooltips
 import ./advice
 import ./commands
+import ./course
 import ./dragging
-import ./game
+import ./keeping
 import ./logbook
 import ./playback
+import ./sailing
 import ./speaker { BrowserSpeaker, Speaker }
 import ./views/outcome { Outcome }
 import ./views/transport { Transport }
@@ -24,7 +26,10 @@ claim never uses logbook.record_call except [playback.sing]
 claim before logbook.record_call(_, _, _) { playback.play_through returned _ }
 
 // Only Keep can replace a kept set.
-claim never uses logbook.record_kept except [game.keep]
+claim never uses logbook.record_kept except [keeping.keep]
+
+// No puzzle is opened with another's buoys.
+claim never uses course.turn_to except [sailing.open]
 
 view Page() {
   // How far the page was scrolled when the toolbar was last pressed. The page stays tall enough to

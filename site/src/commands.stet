@@ -2,6 +2,7 @@
 import widgets/shortcuts { Command }
 import ./game
 import ./playback
+import ./viewpoint
 
 pub type Shortcut = sing | listen | next_whale | next_beat | undo | redo
 
@@ -21,8 +22,8 @@ pub fn press(event: KeyEvent) {
   match shortcut {
     :sing => playback.toggle_singing()
     :listen => playback.toggle_listening()
-    :next_whale => game.listen_as((game.listener + 1) % game.hearings.size)
-    :next_beat => game.look_at((game.beat + 1) % game.beats)
+    :next_whale => viewpoint.listen_as((viewpoint.listener + 1) % game.hearings.size)
+    :next_beat => viewpoint.look_at((viewpoint.beat + 1) % game.beats)
     :undo => game.step_back()
     :redo => game.step_forward()
   }

@@ -1,5 +1,7 @@
 // The buoy, or the sliders, that pointers are holding.
 import page
+import ./changes
+import ./course
 import ./game
 import ./history
 import ./rules/sea { Point }
@@ -39,7 +41,7 @@ pub fn grab(event: PointerEvent) {
   aim(event)
   history.end_gesture()
   @hold = Hold {
-    puzzle: game.number,
+    puzzle: course.number,
     buoy: @aimed_at,
     from: game.singers.buoys[@aimed_at].at,
     was_helped: game.is_helped,
@@ -58,8 +60,8 @@ pub fn follow(event: PointerEvent) {
   y = F64(held.from.y) + (event.client_y - held.client_y) * scale
 
   // If Start over came in the middle of the drag, this brings back a place from before it.
-  if held.was_helped { game.mark_as_helped() }
-  game.move_buoy(held.buoy, Point.nearest(x, y))
+  if held.was_helped { changes.mark_as_helped() }
+  changes.move_buoy(held.buoy, Point.nearest(x, y))
 }
 
 // The pointers that came down on a slider while the puzzle was helped, and haven't lifted.
@@ -71,12 +73,12 @@ pub fn grab_slider(event: PointerEvent) {
 
 // If Start over came while a slider was held, the pointer still marks an amount from before it.
 pub fn restore_help() {
-  if not @sliding_with_help.is_empty() { game.mark_as_helped() }
+  if not @sliding_with_help.is_empty() { changes.mark_as_helped() }
 }
 
 // Each puzzle has sliders of its own.
 task drop_the_sliders {
-  restart on game.number
+  restart on course.number
 
   @sliding_with_help.clear()
 }
@@ -90,7 +92,7 @@ pub fn release(event: PointerEvent) {
 // The page may never hear the release of a buoy that has gone.
 task drop_a_lost_buoy {
   run while @hold is some(held)
-    and (held.puzzle != game.number or held.buoy >= game.singers.buoys.size)
+    and (held.puzzle != course.number or held.buoy >= game.singers.buoys.size)
 
   @hold = none
 }

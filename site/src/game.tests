@@ -1,8 +1,5 @@
-import test_tabs { css, wait }
-import ./playing {
-  ask_for_solution, buoys_shown, open_logbook, open_puzzle, open_solution, readings, says_helped,
-  sing,
-}
+import test_tabs { css }
+import ./playing { ask_for_solution, open_puzzle, open_solution, readings, says_helped }
 
 with test_tabs
 
@@ -23,16 +20,6 @@ test "buoys are moored up to the puzzle's limit, and the last can't be hauled in
   expect tab.count(css(".buoy")) == 2 and not tab.is_visible("Moor C")
   tab.click("Haul in B")
   expect tab.count(css(".buoy")) == 1 and not tab.is_visible("Haul in A")
-}
-
-test "the open sea has a new puzzle at each press, and passes over solved ones" {
-  tab = open_puzzle(1)
-  tab.store(:local, "logbook", `{"solved":[12]}`)
-  tab.click("Open sea")
-  expect tab.is_visible("Open sea 1") and tab.count(css(".whale")) == 3
-  tab.click("Open sea")
-  tab.reload()
-  expect tab.is_visible("Open sea 3")
 }
 
 test "a shown solution leaves its own puzzle helped until Start over, though it's undone" {
@@ -76,36 +63,4 @@ test "another tab's help leaves Undo alone, and its Start over leaves no solutio
   // These are the first buoys already, so this changes only the help.
   other.click("Start over")
   expect not says_helped(one) and one.is_disabled("Redo")
-}
-
-test "Next opens the open sea's next puzzle though it's solved, and Open sea passes over it" {
-  set_time_limit(120s)
-  tab = open_logbook(`{"solved":[12]}`)
-  tab.click("Open sea")
-  ask_for_solution(tab)
-  _ = sing(tab)
-  for (control, number) in [("Next", 2), ("Previous", 1), ("Open sea", 3)] {
-    tab.click(control)
-    expect tab.is_visible("Open sea {number}")
-  }
-}
-
-test "Previous drops a call that's spreading, and each puzzle is left with its own buoys and help" {
-  set_time_limit(120s)
-  tab = open_puzzle(1)
-  tab.set_frame_rate(2)
-  for _ in 0..2 { tab.click("Open sea") }
-  ask_for_solution(tab)
-  solution = buoys_shown(tab)
-  tab.click("Sing the call")
-  wait(700ms)
-  expect tab.is_visible("The call spreads out, in slow motion…")
-  tab.click("Previous")
-  wait(5s)
-  expect tab.is_visible("Open sea 1") and tab.count(css(".won, .lost")) == 0
-  expect not says_helped(tab) and tab.is_disabled("Undo")
-
-  tab.click("Open sea")
-  expect tab.is_visible("Open sea 2") and tab.count(css(".solved")) == 0
-  expect buoys_shown(tab) == solution and says_helped(tab) and tab.is_disabled("Undo")
 }

@@ -1,7 +1,9 @@
 // What's being played, and how far it has got.
+import ./course
 import ./game
 import ./history
 import ./logbook
+import ./viewpoint
 import ./rules/hearing
 import ./rules/song { beat_ticks, ticks_per_ms }
 import ./rules/voices
@@ -26,8 +28,8 @@ pub live is_singing = @stage is :spreading | :calling
 pub live has_outcome = @stage is :replying | :finished
 
 pub live playhead: Int? = match @stage {
-  :listening => @ticks % game.heard.samples.size
-  :calling => min(@ticks, game.heard.samples.size)
+  :listening => @ticks % viewpoint.heard.samples.size
+  :calling => min(@ticks, viewpoint.heard.samples.size)
   :quiet | :spreading | :replying | :finished => none
 }
 
@@ -35,10 +37,10 @@ pub live playhead: Int? = match @stage {
 pub live lit_beat = match @stage {
   :spreading => game.singers.buoys.filter(it => it.volume > 0).map(it => Int(it.rests)).min() else 0
   :calling => min(@ticks / beat_ticks, game.beats - 1)
-  :quiet | :listening | :replying | :finished => game.beat
+  :quiet | :listening | :replying | :finished => viewpoint.beat
 }
 
-pub live lights_all_beats = game.shows_all_beats and not @is_singing
+pub live lights_all_beats = viewpoint.shows_all_beats and not @is_singing
 
 pub live spread = if @stage == :spreading { @ticks / slow_motion } else { beat_ticks }
 
@@ -46,7 +48,7 @@ pub live spread = if @stage == :spreading { @ticks / slow_motion } else { beat_t
 pub fn listen() {
   stop()
   Speaker.wake()
-  Speaker.play(game.heard.samples, true)
+  Speaker.play(viewpoint.heard.samples, true)
   enter(:listening)
 }
 
@@ -61,9 +63,9 @@ pub action sing() {
   enter(:spreading)
   await sleep(spreading_time)
   enter(:calling)
-  await play_through(game.heard.samples)
+  await play_through(viewpoint.heard.samples)
   enter(:replying)
-  @earned_star = logbook.record_call(game.number, game.hearings, game.is_helped)
+  @earned_star = logbook.record_call(course.number, game.hearings, game.is_helped)
   await play_through(voices.replies(game.hearings))
   enter(:finished)
 }
@@ -102,20 +104,20 @@ task keep_time {
 }
 
 task follow_the_listener {
-  restart on game.listener
+  restart on viewpoint.listener
 
-  if @stage is :listening | :calling { Speaker.swap(game.heard.samples) }
+  if @stage is :listening | :calling { Speaker.swap(viewpoint.heard.samples) }
 }
 
 // A change ends a song, or the whales would be judging a call that hadn't been heard.
 task follow_the_buoys {
   restart on game.singers
 
-  if @stage == :listening { Speaker.swap(game.heard.samples) } else { stop() }
+  if @stage == :listening { Speaker.swap(viewpoint.heard.samples) } else { stop() }
 }
 
 task stop_for_a_new_puzzle {
-  restart on game.number
+  restart on course.number
 
   stop()
 }

@@ -1,6 +1,7 @@
 // The whole call as the listener hears it, with a button for each beat.
 import ../game
 import ../playback
+import ../viewpoint
 import ../rules/ear { HeardNote }
 import ../rules/hearing { Hearing }
 import ../rules/song { beat_ticks }
@@ -28,8 +29,8 @@ view Beat(heard: Hearing, beat: Int) {
   <button
     class="plain beat note-{notes.max_by(it => it.loudness)?.note.name else "none"}"
     id="beat-{beat + 1}"
-    aria-pressed={beat == game.beat and not game.shows_all_beats}
-    on.click={game.look_at(beat)}
+    aria-pressed={beat == viewpoint.beat and not viewpoint.shows_all_beats}
+    on.click={viewpoint.look_at(beat)}
   >
     <span class="sr-only">"Beat {beat + 1}: "</span>
     <svg

@@ -1,9 +1,12 @@
 // The chart of the sea, with its sandbank, whales and buoys.
 import browser
 import ../advice
+import ../changes
+import ../course
 import ../dragging
 import ../game
 import ../playback
+import ../viewpoint
 import ../rules/hearing { Hearing, Reaction }
 import ../rules/choir { Buoy, Change, letter }
 import ../rules/sea { Direction, Point }
@@ -21,19 +24,19 @@ pub view Chart() {
       aria-label="The sea"
       on.pointermove={dragging.follow(event)}
     >
-      <Sandbank bank={game.puzzle.limits.bank}/>
+      <Sandbank bank={course.puzzle.limits.bank}/>
       if playback.stage == :spreading { <Wavefronts/> }
-      if game.puzzle.scene.cliff is some(cliff) { <CliffFace cliff={cliff}/> }
+      if course.puzzle.scene.cliff is some(cliff) { <CliffFace cliff={cliff}/> }
       for index, heard in game.hearings key heard.whale.name {
-        if index == game.listener {
+        if index == viewpoint.listener {
           <circle class="listener" cx={heard.whale.at.x} cy={heard.whale.at.y} r="25"/>
         }
         if playback.has_outcome and heard.reaction() == :answers { <Answer at={heard.whale.at}/> }
         <WhaleFigure
           whale={heard.whale}
           reaction={shown_reaction(heard)}
-          faces_east={heard.whale.at.x < game.puzzle.limits.bank.center.x}
-          on.click={game.listen_as(index)}
+          faces_east={heard.whale.at.x < course.puzzle.limits.bank.center.x}
+          on.click={viewpoint.listen_as(index)}
         />
       }
       for index, buoy in game.singers.buoys key index { <BuoyMarker index={index} buoy={buoy}/> }
@@ -53,7 +56,7 @@ view Wavefronts() {
   for index, buoy in game.singers.buoys key index {
     radius = playback.spread - buoy.delay
     if radius <= 0 or not is_sounding(buoy) { continue }
-    for i, route in sea.routes(game.puzzle.scene.cliff) key i {
+    for i, route in sea.routes(course.puzzle.scene.cliff) key i {
       (x, y) = route.source(buoy.at)
       <circle
         class="front buoy-{index}"
@@ -67,7 +70,7 @@ view Wavefronts() {
 }
 
 fn is_sounding(buoy: Buoy) -> Bool {
-  has_a_note = 0 <= playback.lit_beat - buoy.rests < game.puzzle.scene.call.size
+  has_a_note = 0 <= playback.lit_beat - buoy.rests < course.puzzle.scene.call.size
   buoy.volume > 0 and (has_a_note or playback.lights_all_beats)
 }
 
@@ -109,7 +112,7 @@ view BuoyMarker(index: Int, buoy: Buoy) {
   fn steer(event: KeyEvent) {
     direction = direction_of(event.key) else return
     event.prevent_default()
-    game.walk_buoy(index, direction, if event.shift { 10 } else { 1 })
+    changes.walk_buoy(index, direction, if event.shift { 10 } else { 1 })
   }
 
   // The keys should move the buoy that was pressed, and not one that's drawn over it.

@@ -1,5 +1,7 @@
 // The sliders for each buoy.
 import icons { Icon }
+import ../changes
+import ../course
 import ../dragging
 import ../game
 import ../history
@@ -10,7 +12,7 @@ import ../touch { Touch }
 pub view Controls() {
   <section aria-label="Buoys" tabindex="-1">
     // A new puzzle gets new sliders, so one that's being held can't go on to tune it.
-    for index, buoy in game.singers.buoys key (game.number, index) {
+    for index, buoy in game.singers.buoys key (course.number, index) {
       <BuoySettings index={index} buoy={buoy}/>
     }
     <p id="helped" role="status">
@@ -34,7 +36,7 @@ view BuoySettings(index: Int, buoy: Buoy) {
         amount={buoy.delay}
         most={choir.longest_delay}
         reading={song.in_ms(buoy.delay)}
-        on.set={game.set_delay(index, value)}
+        on.set={changes.set_delay(index, value)}
       />
       <Slider
         name="Volume"
@@ -42,7 +44,7 @@ view BuoySettings(index: Int, buoy: Buoy) {
         amount={buoy.volume}
         most={100}
         reading="{buoy.volume}%"
-        on.set={game.set_volume(index, value)}
+        on.set={changes.set_volume(index, value)}
       />
       if @most_rests > 0 {
         <Slider
@@ -51,7 +53,7 @@ view BuoySettings(index: Int, buoy: Buoy) {
           amount={buoy.rests}
           most={@most_rests}
           reading={buoy.rests.with_noun("beat", "beats")}
-          on.set={game.set_rests(index, value)}
+          on.set={changes.set_rests(index, value)}
         />
       }
     </div>

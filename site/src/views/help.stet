@@ -3,8 +3,9 @@ import icons { Icon }
 import widgets/dialog
 import widgets/shortcuts
 import ../advice
+import ../changes
 import ../commands
-import ../game
+import ../course
 
 pub view HowToPlay() {
   var is_open = false
@@ -63,7 +64,7 @@ pub view Hint() {
   }
 
   fn give_away() {
-    game.show_solution()
+    changes.show_solution()
     @is_open = false
   }
 
@@ -73,7 +74,7 @@ pub view Hint() {
   if @is_open {
     <dialog.Dialog class="guide" aria-label="A hint" on.close={@is_open = false}>
       <h2>"A hint"</h2>
-      <p>{game.puzzle.hint}</p>
+      <p>{course.puzzle.hint}</p>
       <p class="muted">
         "That hint is free. A tip or a solution means no star, until you start over."
       </p>

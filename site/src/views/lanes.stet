@@ -1,5 +1,7 @@
 // A close-up of one beat, with a lane for each buoy's arrivals and one for what they add up to.
+import ../course
 import ../game
+import ../viewpoint
 import ../rules/arrivals { Arrival }
 import ../rules/choir { letter }
 import ../rules/hearing { Hearing }
@@ -10,10 +12,11 @@ import ../rules/traces { CloseUp }
 const buoy_reach = 75
 
 pub view Lanes(heard: Hearing) {
-  close_up = CloseUp(game.beat, heard.whale.at, game.puzzle.limits.bank, game.puzzle.scene.cliff)
+  close_up =
+    CloseUp(viewpoint.beat, heard.whale.at, course.puzzle.limits.bank, course.puzzle.scene.cliff)
   threshold = heard.whale.role.threshold()
 
-  <div class="lanes" class.has-echoes={game.puzzle.scene.cliff is not none}>
+  <div class="lanes" class.has-echoes={course.puzzle.scene.cliff is not none}>
     for buoy in 0..game.singers.buoys.size {
       sung = heard.arrivals.filter(it => it.buoy == buoy and it.beat == close_up.beat)
       <Lane

@@ -4,6 +4,7 @@ import widgets/tabs
 import ./beats { Beats }
 import ./lanes { Lanes }
 import ../game
+import ../viewpoint
 import ../rules/hearing { Hearing, Reaction }
 
 pub view ListeningPost() {
@@ -13,12 +14,12 @@ pub view ListeningPost() {
       class="whales"
       aria-label="Listen as"
       items={List.filled_by(game.hearings.size, i => Int(i))}
-      selected={game.listener}
-      on.select={game.listen_as(value)}
+      selected={viewpoint.listener}
+      on.select={viewpoint.listen_as(value)}
     >
       view label(index) {
         if game.hearings.get(index) is some(heard) {
-          <Forecast heard={heard} is_chosen={index == game.listener}/>
+          <Forecast heard={heard} is_chosen={index == viewpoint.listener}/>
         }
       }
     </tabs.Tabs>
@@ -31,24 +32,24 @@ pub view ListeningPost() {
           if game.beats > 1 {
             <button
               class="plain all-beats"
-              aria-pressed={game.shows_all_beats}
-              on.click={game.toggle_all_beats()}
+              aria-pressed={viewpoint.shows_all_beats}
+              on.click={viewpoint.toggle_all_beats()}
             >
               "All beats"
             </button>
           }
         </header>
-        <Beats heard={game.heard}/>
+        <Beats heard={viewpoint.heard}/>
       </div>
       <div>
         <header>
           <h3>
             "The arrivals, close up"
-            if game.shows_all_beats { ", in beat {game.beat + 1}" }
+            if viewpoint.shows_all_beats { ", in beat {viewpoint.beat + 1}" }
             <small>"A crest and a trough cancel."</small>
           </h3>
         </header>
-        <Lanes heard={game.heard}/>
+        <Lanes heard={viewpoint.heard}/>
       </div>
     </tabs.Panel>
   </section>

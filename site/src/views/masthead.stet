@@ -1,11 +1,12 @@
 import icons { Icon }
-import ../game
+import ../course
 import ../logbook
+import ../sailing
 import ../rules/voyage
 import ./help { HowToPlay }
 
 pub view Masthead() {
-  live is_sea_starred = game.is_open_sea and logbook.is_starred(game.number)
+  live is_sea_starred = course.is_open_sea and logbook.is_starred(course.number)
 
   <header>
     <h1>"Calling One Whale"</h1>
@@ -18,8 +19,8 @@ pub view Masthead() {
           aria-label="Puzzle {number}{star_words(logbook.is_starred(number))}"
           class.solved={logbook.is_solved(number)}
           data-tip="{puzzle.title}{if logbook.is_solved(number) { ", solved" } else { "" }}"
-          aria-current={if game.number == number { "step" }}
-          on.click={game.open(number)}
+          aria-current={if course.number == number { "step" }}
+          on.click={sailing.open(number)}
         >
           "{number}"
           if logbook.is_starred(number) { <Star/> }
@@ -28,10 +29,10 @@ pub view Masthead() {
       <button
         class="stop open-sea"
         aria-label="Open sea{star_words(@is_sea_starred)}"
-        class.solved={game.is_open_sea and logbook.is_solved(game.number)}
-        aria-current={if game.is_open_sea { "step" }}
+        class.solved={course.is_open_sea and logbook.is_solved(course.number)}
+        aria-current={if course.is_open_sea { "step" }}
         data-tip="A new puzzle at each press"
-        on.click={game.sail_on()}
+        on.click={sailing.sail_on()}
       >
         "Open sea"
         if @is_sea_starred { <Star/> }

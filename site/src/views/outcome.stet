@@ -1,8 +1,11 @@
 // Says how the call went, once it has been sung.
 import icons { Icon }
+import ../course
 import ../game
 import ../logbook
 import ../playback
+import ../sailing
+import ../viewpoint
 import ../rules/hearing { Hearing, Reaction }
 
 pub view Outcome() {
@@ -20,7 +23,7 @@ pub view Outcome() {
       <p id="outcome">
         match playback.stage {
           :spreading => "The call spreads out, in slow motion…"
-          :calling => "This is what {game.heard.whale.name} hears."
+          :calling => "This is what {viewpoint.heard.whale.name} hears."
           :replying | :finished => "{story(game.hearings)}"
           :quiet | :listening if @is_right => "That should do it. Sing the call!"
           :listening => "Change a buoy, or pick another whale, and hear the difference."
@@ -28,11 +31,11 @@ pub view Outcome() {
         }
       </p>
       if @is_won {
-        <p id="prize">{prize(playback.earned_star, logbook.is_starred(game.number))}</p>
+        <p id="prize">{prize(playback.earned_star, logbook.is_starred(course.number))}</p>
       }
     </div>
     if @is_won {
-      <button class="small" on.click={game.open(game.number + 1)}>
+      <button class="small" on.click={sailing.open(course.number + 1)}>
         "Next"<Icon name={icons.arrow_right}/>
       </button>
     }

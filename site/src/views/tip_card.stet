@@ -1,5 +1,6 @@
 // A tip, in words. It stands by the chart, which marks the place that it names.
 import ../advice { Advice }
+import ../course
 import ../game
 import ../rules/choir { Buoy, Change, letter }
 import ../rules/hearing { Whale }
@@ -24,7 +25,7 @@ pub view TipCard(shown: Advice) {
       if shown.tip is some(tip) {
         <p class="trouble">{trouble.in_words(game.hearings)}</p>
         <p class="proposal buoy-{tip.change.index}">{proposal(tip.change, shown.singers.buoys)}</p>
-        <p class="promise">{promise(tip, game.puzzle.scene.whales)}</p>
+        <p class="promise">{promise(tip, course.puzzle.scene.whales)}</p>
       } else {
         <p>"Your buoys already solve it. Sing the call!"</p>
       }

@@ -1,9 +1,11 @@
 // The buttons that moor, haul in and keep the buoys, and undo changes to them. They have to stay
 // under the pointer, so nothing that they change may stand above them on the page.
 import icons { Icon }
+import ../changes
 import ../dragging
 import ../game
 import ../history
+import ../keeping
 import ../rules/choir { letter }
 
 pub view Toolbar(...section) {
@@ -12,14 +14,14 @@ pub view Toolbar(...section) {
   <section class="toolbar" aria-label="Tools" tabindex="-1" ...>
     <div class="tools">
       if game.singers.has_room() {
-        <button class="small moor buoy-{@count}" on.click={game.moor()}>
+        <button class="small moor buoy-{@count}" on.click={changes.moor()}>
           <Icon name={icons.anchor}/>"Moor {letter(@count)}"
         </button>
       } else {
         <span class="full">"No spare buoy"</span>
       }
       if @count > 1 {
-        <button class="small ghost" on.click={game.haul_in()}>
+        <button class="small ghost" on.click={changes.haul_in()}>
           "Haul in {letter(@count - 1)}"
         </button>
       }
@@ -45,7 +47,7 @@ pub view Toolbar(...section) {
         class="small ghost icon"
         aria-label="Start over"
         data-tip="Start over"
-        on.click={game.start_over()}
+        on.click={changes.start_over()}
       >
         <Icon name={icons.rotate_ccw}/>
       </button>
@@ -58,21 +60,21 @@ view Keeping() {
   var presses = 0
 
   fn keep() {
-    game.keep()
+    keeping.keep()
     @presses += 1
   }
 
   <div class="tools">
     <p id="kept" role="status">
       // A new key makes a screen reader say it at every press, though the words are the same.
-      if game.is_kept { <span key={@presses}>"These buoys are kept."</span> }
+      if keeping.is_kept { <span key={@presses}>"These buoys are kept."</span> }
     </p>
     <button class="small ghost end" on.click={keep()}><Icon name={icons.bookmark}/>"Keep"</button>
     <button
       class="small ghost"
       class.locked={dragging.is_holding}
-      disabled={not game.can_bring_back}
-      on.click={game.bring_back()}
+      disabled={not keeping.can_bring_back}
+      on.click={keeping.bring_back()}
     >
       <Icon name={icons.archive_restore}/>"Bring back"
     </button>

@@ -1,7 +1,7 @@
 // The buttons that make a sound.
 import icons { Icon }
-import ../game
 import ../playback
+import ../viewpoint
 
 pub view Transport() {
   <div class="transport">
@@ -13,7 +13,7 @@ pub view Transport() {
       }
     </button>
     <button aria-pressed={playback.stage == :listening} on.click={playback.toggle_listening()}>
-      <Icon name={icons.headphones}/>"Listen as {game.heard.whale.name}"
+      <Icon name={icons.headphones}/>"Listen as {viewpoint.heard.whale.name}"
     </button>
   </div>
 }

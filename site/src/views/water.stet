@@ -1,5 +1,6 @@
 // The water, which glows in a note's color wherever that note is loud.
 import browser
+import ../course
 import ../game
 import ../playback
 import ../rules/field { Layer, columns, rows }
@@ -21,9 +22,9 @@ table glow(note: Note) -> Color {
 }
 
 live layers = if playback.lights_all_beats {
-  field.blended_layers(game.puzzle.scene, game.singers.buoys, game.beats)
+  field.blended_layers(course.puzzle.scene, game.singers.buoys, game.beats)
 } else {
-  field.layers(game.puzzle.scene, game.singers.buoys, playback.lit_beat, age: playback.spread)
+  field.layers(course.puzzle.scene, game.singers.buoys, playback.lit_beat, age: playback.spread)
 }
 
 pub view Water() {
