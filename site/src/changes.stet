@@ -16,20 +16,28 @@ pub fn walk_buoy(index: Int, direction: Direction, steps: u8) {
   change_buoy(index, :moving(index), it => Buoy { ..it, at: bank.walk(it.at, direction, steps) })
 }
 
-pub fn set_delay(index: Int, ticks: Int) {
-  delay = choir.Delay.of(ticks) else return
-  change_buoy(index, :delaying(index), buoy => Buoy { ..buoy, delay })
+pub table Setting | label: Str {
+  delay           | "Delay"
+  volume          | "Volume"
+  rests           | "Rest"
 }
 
-pub fn set_volume(index: Int, percent: Int) {
-  volume = choir.Volume.of(percent) else return
-  change_buoy(index, :fading(index), buoy => Buoy { ..buoy, volume })
-}
-
-// Unlike a delay or a volume, each change of a rest is a step of Undo, even within one drag.
-pub fn set_rests(index: Int, beats: Int) {
-  rests = choir.Rests.of(beats) else return
-  change_buoy(index, :alone, buoy => Buoy { ..buoy, rests })
+pub fn set(index: Int, setting: Setting, amount: Int) {
+  match setting {
+    :delay => {
+      delay = choir.Delay.of(amount) else return
+      change_buoy(index, :delaying(index), buoy => Buoy { ..buoy, delay })
+    }
+    :volume => {
+      volume = choir.Volume.of(amount) else return
+      change_buoy(index, :fading(index), buoy => Buoy { ..buoy, volume })
+    }
+    :rests => {
+      // Unlike the other two, each change of a rest is a step of Undo, even within one drag.
+      rests = choir.Rests.of(amount) else return
+      change_buoy(index, :alone, buoy => Buoy { ..buoy, rests })
+    }
+  }
 }
 
 pub fn moor() { game.change(:alone, (edit it) => it.singers.moor()) }

@@ -3,17 +3,6 @@ import ./playing { ask_for_solution, open_puzzle, open_solution, readings, says_
 
 with test_tabs
 
-test "each slider and its buttons set their own buoy" {
-  tab = open_puzzle(1)
-  expect readings(tab) == ["0.00 ms", "100%", "0.80 ms", "100%"]
-  expect tab.is_disabled("Delay of A, less") and tab.is_disabled("Volume of A, more")
-  tab.type("Delay of B", "40")
-  tab.click("Delay of B, more")
-  tab.type("Volume of A", "50")
-  tab.click("Volume of A, less")
-  expect readings(tab) == ["0.00 ms", "49%", "2.05 ms", "100%"]
-}
-
 test "buoys are moored up to the puzzle's limit, and the last can't be hauled in" {
   tab = open_puzzle(2)
   tab.click("Moor B")

@@ -1,11 +1,22 @@
 import random
 import test_tabs { BrowserTab, css, role }
 import ../playing {
-  ask_for_solution, says_helped, sing_for_prize, ask_for_tip, buoys_shown, open_on, readings,
-  tip_words,
+  ask_for_solution, says_helped, sing_for_prize, ask_for_tip, buoys_shown, open_on, open_puzzle,
+  readings, tip_words,
 }
 
 with test_tabs
+
+test "each slider and its buttons set their own buoy" {
+  tab = open_puzzle(1)
+  expect readings(tab) == ["0.00 ms", "100%", "0.80 ms", "100%"]
+  expect tab.is_disabled("Delay of A, less") and tab.is_disabled("Volume of A, more")
+  tab.type("Delay of B", "40")
+  tab.click("Delay of B, more")
+  tab.type("Volume of A", "50")
+  tab.click("Volume of A, less")
+  expect readings(tab) == ["0.00 ms", "49%", "2.05 ms", "100%"]
+}
 
 // Puts a finger on a slider, at a share of its width, and moves it by each offset from there.
 fn trace_on(tab: BrowserTab, slider: Str, share: F64, offsets: [(F64, F64)]) {
