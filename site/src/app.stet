@@ -3,7 +3,7 @@ import widgets/tooltips
 import ./advice
 import ./commands
 import ./course
-import ./dragging
+import ./holds
 import ./keeping
 import ./logbook
 import ./playback
@@ -41,8 +41,8 @@ view Page() {
     class="page dark"
     style.min-height="calc(100dvh + {@scrolled}px)"
     on.keydown={commands.press(event)}
-    on.pointerup={dragging.release(event)}
-    on.pointercancel={dragging.release(event)}
+    on.pointerup={holds.release(event.id)}
+    on.pointercancel={holds.release(event.id)}
   >
     <Masthead/>
     <main class="game">

@@ -2,13 +2,14 @@
 import ./course
 import ./game
 import ./history { Gesture }
-import ./rules/attempt { Attempt }
+import ./holds { Control }
+import ./rules/attempt { Attempt, Origin }
 import ./rules/choir { Buoy, Choir }
 import ./rules/sea { Direction, Point }
 
-pub fn move_buoy(index: Int, to: Point) {
+pub fn drag_buoy(index: Int, to: Point) {
   at = game.singers.limits.bank.nearest(to)
-  change_buoy(index, :moving(index), buoy => Buoy { ..buoy, at })
+  change_buoy(index, :moving(index), buoy => Buoy { ..buoy, at }, held: :buoy)
 }
 
 pub fn walk_buoy(index: Int, direction: Direction, steps: u8) {
@@ -22,20 +23,20 @@ pub table Setting | label: Str {
   rests           | "Rest"
 }
 
-pub fn set(index: Int, setting: Setting, amount: Int) {
+pub fn set(index: Int, setting: Setting, amount: Int, held: Control? = none) {
   match setting {
     :delay => {
       delay = choir.Delay.of(amount) else return
-      change_buoy(index, :delaying(index), buoy => Buoy { ..buoy, delay })
+      change_buoy(index, :delaying(index), buoy => Buoy { ..buoy, delay }, held: held)
     }
     :volume => {
       volume = choir.Volume.of(amount) else return
-      change_buoy(index, :fading(index), buoy => Buoy { ..buoy, volume })
+      change_buoy(index, :fading(index), buoy => Buoy { ..buoy, volume }, held: held)
     }
     :rests => {
       // Unlike the other two, each change of a rest is a step of Undo, even within one drag.
       rests = choir.Rests.of(amount) else return
-      change_buoy(index, :alone, buoy => Buoy { ..buoy, rests })
+      change_buoy(index, :alone, buoy => Buoy { ..buoy, rests }, held: held)
     }
   }
 }
@@ -57,12 +58,13 @@ pub fn take_help(given: Choir) {
 
 pub fn mark_as_helped() { game.change(:alone, (edit it) => it.is_helped = true) }
 
-fn change_buoy(index: Int, gesture: Gesture, changed: fn(Buoy) -> Buoy) {
-  // The player is working from the buoys on show, though another tab may have started over.
-  was_helped = game.is_helped
-  game.change(gesture, (edit it) => {
-    buoy = it.singers.buoys.get(index) else return
-    it.singers.set(index, changed(buoy))
-    if was_helped { it.is_helped = true }
-  })
+// `held` is the kind of control that the change came through, if it's one that can be held.
+fn change_buoy(index: Int, gesture: Gesture, changed: fn(Buoy) -> Buoy, held: Control? = none) {
+  // This has to be read before `game.change` catches up with the other tabs.
+  origin = Origin {
+    was_shown_helped: game.is_helped,
+    was_held_helped: held is some(control) and holds.began_with_help(control),
+  }
+
+  game.change(gesture, (edit it) => it.change_buoy(index, origin, changed))
 }

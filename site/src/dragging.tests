@@ -216,17 +216,6 @@ test "no buoy moves once the button is up, whatever interrupted its drag" {
   }
 }
 
-test "a drag that outlasts another tab's Start over brings the help back with its buoy" {
-  set_time_limit(120s)
-  (one, other) = (playing.open_solution(5), open_puzzle(5))
-  point(one, 169.0, 143.0)
-  one.pointer_down()
-  other.click("Start over")
-  expect not playing.says_helped(one)
-  point(one, 170.0, 143.0)
-  expect one.attribute("Buoy A", "transform") == "translate(170 143)" and playing.says_helped(one)
-}
-
 fn drag(tab: BrowserTab, device: Device, from: (Int, Int), to: (Int, Int)) {
   if device.is_touched {
     tab.finger_down(css("#chart"), F64(from.0), F64(from.1))

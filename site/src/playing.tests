@@ -109,6 +109,11 @@ pub fn starred(tab: BrowserTab) -> List<Text> { tab.texts(css(".stop:has(.star)"
 
 pub fn point(tab: BrowserTab, x: F64, y: F64) { tab.point_at(css("#chart"), x, y) }
 
+// Where the middle of a slider's thumb is, at an amount.
+pub fn thumb_at(tab: BrowserTab, slider: Str, amount: Int, most: Int) -> F64 {
+  8.0 + (tab.bounding_box(slider).width - 16.0) * F64(amount) / F64(most)
+}
+
 pub fn readings(tab: BrowserTab) -> List<Text> { tab.texts(css(".reading")) }
 
 // Each buoy's place and settings, as the page shows them.

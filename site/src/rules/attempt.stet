@@ -1,5 +1,5 @@
 // The player's buoys in one puzzle, and whether they've had help.
-import ./choir { Choir, Limits }
+import ./choir { Buoy, Choir, Limits }
 import ./records { Kept }
 
 // Buoys are saved, undone and redone together with whether they had help, so they can't lose that.
@@ -32,4 +32,27 @@ pub fn Attempt.go_back_to(edit self, kept: Attempt) {
 
   if kept.singers == @singers { return }
   self = Attempt { ..kept, is_helped: kept.is_helped or @is_helped }
+}
+
+// Whether the puzzle was helped in what the player was working from. Either record can be from
+// before a Start over: a tab shows the old buoys until it hears of another tab's, and a pointer
+// that's holding a buoy or a slider still marks its old place or amount.
+pub data Origin { was_shown_helped: Bool, was_held_helped: Bool }
+
+// The stars rest on this: Start over can't part a given value from its help, since a change to a
+// buoy brings back the help of whatever it was made from.
+pub fn Attempt.change_buoy(edit self, index: Int, origin: Origin, changed: fn(Buoy) -> Buoy) {
+  spec is_moored = 0 <= index < old @singers.buoys.size
+  claim @is_helped
+    == (old @is_helped or origin.was_held_helped or (origin.was_shown_helped and is_moored))
+
+  // Buoys never come out changed and unhelped, if there was help in any of it.
+  claim if @singers.buoys != old @singers.buoys and not @is_helped {
+    not old @is_helped and origin == Origin { was_shown_helped: false, was_held_helped: false }
+  }
+
+  if origin.was_held_helped { @is_helped = true }
+  buoy = @singers.buoys.get(index) else return
+  @singers.set(index, changed(buoy))
+  if origin.was_shown_helped { @is_helped = true }
 }

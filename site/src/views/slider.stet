@@ -6,8 +6,8 @@
 // - It taps, by lifting about where it landed, and the amount that was held back is set then.
 // - It scrolls, and sets nothing. The browser says so with `pointercancel`.
 import ../changes { Setting }
-import ../dragging
 import ../history
+import ../holds
 import ../rules/choir { letter }
 
 // One step can be the difference between waking a whale and not, so a button at each end takes one.
@@ -17,7 +17,7 @@ pub view Slider(index: Int, setting: Setting, amount: Int, most: Int, reading: S
 
   // A mouse starts a step of Undo at once, and a finger only when it first sets something.
   fn press(event: PointerEvent) {
-    dragging.grab_slider(event)
+    if event.button == 0 { holds.begin(:slider, event.id) }
     @finger = if event.touch or event.pen { Touch { landing: event } } else { none }
     if @finger is none { history.end_gesture() }
   }
@@ -30,8 +30,7 @@ pub view Slider(index: Int, setting: Setting, amount: Int, most: Int, reading: S
       history.end_gesture()
     }
 
-    dragging.restore_help()
-    changes.set(index, setting, wanted)
+    changes.set(index, setting, wanted, held: :slider)
   }
 
   fn lift(event: PointerEvent) {
@@ -43,7 +42,7 @@ pub view Slider(index: Int, setting: Setting, amount: Int, most: Int, reading: S
   // With `on.pointermove` too, the input would capture the mouse, which its own thumb needs.
   <div
     class="slider"
-    class.locked={dragging.is_holding}
+    class.locked={holds.has_buoy}
     on.pointermove={if edit @finger is some(it) { it.follow(event) }}
   >
     <span aria-hidden="true">{setting.label}</span>

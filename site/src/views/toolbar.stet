@@ -2,9 +2,9 @@
 // under the pointer, so nothing that they change may stand above them on the page.
 import icons { Icon }
 import ../changes
-import ../dragging
 import ../game
 import ../history
+import ../holds
 import ../keeping
 import ../rules/choir { letter }
 
@@ -72,7 +72,7 @@ view Keeping() {
     <button class="small ghost end" on.click={keep()}><Icon name={icons.bookmark}/>"Keep"</button>
     <button
       class="small ghost"
-      class.locked={dragging.is_holding}
+      class.locked={holds.has_buoy}
       disabled={not keeping.can_bring_back}
       on.click={keeping.bring_back()}
     >
