@@ -9,7 +9,7 @@ var attempt = remembered_attempt()
 pub live singers = @attempt.singers
 pub live is_helped = @attempt.is_helped
 pub live hearings = course.puzzle.scene.hearings(@singers)
-pub live beats = course.puzzle.scene.beats(@singers)
+pub live beats = course.puzzle.scene.beats(@singers.limits)
 
 // Takes up a puzzle that has just been opened, where it was left.
 pub fn resume() {

@@ -6,8 +6,9 @@ import ./song { Note, beat_ticks, note_ticks }
 // The notes that every buoy sings, one to a beat.
 pub type Call = List<Note> where 1 <= it.size <= 4
 
-// A buoy at full volume has a strength of 1000, right beside it.
+// A buoy at full volume has a strength of 1000, right beside it, where its loudness is 100.
 pub type Strength = Int where 0 <= it <= 1000
+pub const strength_per_loudness = 10
 
 const half_strength_distance = 400
 const echo_percent = 80

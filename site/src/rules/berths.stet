@@ -1,6 +1,6 @@
 // Where one buoy might go, and how it might be tuned, to finish what the others have begun. It's
 // reckoned with steady waves, so these are only leads, which still have to be heard out.
-import ./arrivals { Arrival, arrivals_at }
+import ./arrivals { Arrival, arrivals_at, strength_per_loudness }
 import ./arrow { Arrow }
 import ./choir { Bank, Buoy, Change, Delay, Rests, longest_delay }
 import ./hearing { Scene }
@@ -21,7 +21,6 @@ pub fn leads(puzzle: Puzzle, buoys: [Buoy]) -> List<Change> {
   places = places_on(puzzle.limits.bank)
   turns =
     Note.all.map(note => List.filled_by(longest_delay + 1, delay => Arrow.of(note, delay, 1.0)))
-  untried = List.filled_by(longest_delay + 1, delay => Tuning { delay })
   var found = List<Lead>()
   for index in 0..min(buoys.size + 1, puzzle.limits.buoys) {
     var others: List<Buoy> = buoys
@@ -29,8 +28,7 @@ pub fn leads(puzzle: Puzzle, buoys: [Buoy]) -> List<Change> {
     for rests in 0..=puzzle.limits.rests {
       for goals in plans(puzzle, others, rests) {
         for at in places {
-          (buoy, leeway) =
-            best_tuning(puzzle.scene, Buoy { at, rests }, goals, turns, untried) else continue
+          (buoy, leeway) = best_tuning(puzzle.scene, Buoy { at, rests }, goals, turns) else continue
           found.push(Lead { change: Change { index, buoy }, leeway })
         }
       }
@@ -62,7 +60,7 @@ fn Goal.shortfall(self) -> F64 {
 // The sets of goals that would each solve the puzzle, for a buoy that rests this long.
 fn plans(puzzle: Puzzle, others: [Buoy], rests: Rests) -> List<List<Goal>> {
   scene = puzzle.scene
-  sung = List.filled_by(scene.call.size + puzzle.limits.rests, beat => scene.call.get(beat - rests))
+  sung = List.filled_by(scene.beats(puzzle.limits), beat => scene.call.get(beat - rests))
   var hushes = List<Goal>(), calls = List<List<Goal>>()
   for whale in scene.whales {
     arrivals = arrivals_at(whale.at, others, scene.call, scene.cliff)
@@ -92,7 +90,7 @@ fn to_hush(whale: Point, limit: Int, arrivals: [Arrival], sung: [Note?]) -> List
 
 // There's a set of goals for each way in which the buoy's notes could complete the tune.
 fn to_call(whale: Point, request: Request, arrivals: [Arrival], sung: [Note?]) -> List<List<Goal>> {
-  line = F64(request.loudness) - 0.5
+  line = sieve.line_for(request)
   var guesses = List<Guess>()
   for beat, own in sung {
     for note in Note.all {
@@ -112,7 +110,7 @@ fn wave_of(arrivals: [Arrival], beat: Int, note: Note) -> Arrow {
   var total = Arrow {}
   for it in arrivals {
     if it.beat == beat and it.note == note {
-      total = total.plus(Arrow.of(note, it.lag, F64(it.strength) / 10.0))
+      total = total.plus(Arrow.of(note, it.lag, F64(it.strength) / F64(strength_per_loudness)))
     }
   }
 
@@ -121,18 +119,13 @@ fn wave_of(arrivals: [Arrival], beat: Int, note: Note) -> Arrow {
 
 // Gives the buoy the delay that leaves the most leeway, and a volume in the middle of that. `turns`
 // is how far each delay turns each note's arrow.
-fn best_tuning(
-  scene: Scene,
-  buoy: Buoy,
-  goals: [Goal],
-  turns: [List<Arrow>],
-  untried: [Tuning],
-) -> (Buoy, F64)? {
-  var tunings = List<Tuning>()
-  for i, goal in goals {
-    own = wave_of(arrivals_at(goal.whale, [buoy], [goal.note], scene.cliff), buoy.rests, goal.note)
-    tunings = goal.narrow(if i == 0 { untried } else { tunings[..] }, own, turns[Int(goal.note)])
+fn best_tuning(scene: Scene, buoy: Buoy, goals: [Goal], turns: [List<Arrow>]) -> (Buoy, F64)? {
+  // Narrowing makes a new list, so starting from the first goal saves a copy for every place.
+  first = try goals.first()
+  var tunings = first.narrow(every_tuning, scene, buoy, turns)
+  for goal in goals[1..] {
     if tunings.is_empty() { return none }
+    tunings = goal.narrow(tunings, scene, buoy, turns)
   }
 
   best = try tunings.max_by(it => it.high - it.low)
@@ -143,15 +136,26 @@ fn best_tuning(
 // A delay, and the range of volumes from 0 to 1 that meets the goals so far.
 data Tuning { delay: Delay, low: F64 = 0.0, high: F64 = 1.0 }
 
-// What's left of the tunings once they have to meet this goal too.
-fn Goal.narrow(self, tunings: [Tuning], own: Arrow, turns: [Arrow]) -> List<Tuning> {
+const every_tuning: List<Tuning> = List.filled_by(longest_delay + 1, delay => Tuning { delay })
+
+// What's left of the buoy's tunings once they have to meet this goal too.
+fn Goal.narrow(
+  self,
+  tunings: [Tuning],
+  scene: Scene,
+  buoy: Buoy,
+  turns: [List<Arrow>],
+) -> List<Tuning> {
+  own = wave_of(arrivals_at(@whale, [buoy], [@note], scene.cliff), buoy.rests, @note)
+  turn_by_delay = turns[Int(@note)]
+
   // At volume v, the note is under the line where a v² + 2 b v + c < 0. A delay changes only b.
   a = own.dot(own)
   c = @others.dot(@others) - @line * @line
   against = @others.times(Arrow { x: own.x, y: -own.y })
   var left = List<Tuning>()
   for it in tunings {
-    b = against.dot(turns[it.delay])
+    b = against.dot(turn_by_delay[it.delay])
     square = b * b - a * c
     if square <= 0.0 {
       if @is_over { left.push(it) }

@@ -1,8 +1,9 @@
 // What a whale makes of a sound. An ear is given only the samples, and knows nothing of buoys.
+import ./arrivals { strength_per_loudness }
 import ./song { Note, beat_ticks, crest, frame_ticks }
 
 // Loudness is the height of a wave, on a scale where a buoy at full volume is 100 from beside it.
-pub const height_per_loudness = 10 * crest
+pub const height_per_loudness = strength_per_loudness * crest
 
 pub data HeardNote { beat: Int, note: Note, loudness: Int }
 

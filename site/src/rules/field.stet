@@ -1,6 +1,6 @@
 // How loud the call is all over the sea. Adding up samples everywhere would be far too slow, so
 // this adds up steady waves instead. It only lights the chart, and no whale is judged by it.
-import ./arrivals { strength }
+import ./arrivals { strength, strength_per_loudness }
 import ./choir { Buoy }
 import ./hearing { Scene }
 import ./sea { Route }
@@ -103,7 +103,7 @@ fn waves_by_distance(note: Note, buoy: Buoy, route: Route, age: Int) -> List<(F6
     scale = if lag > age {
       0.0
     } else {
-      F64(strength(buoy.volume, route, distance)) / F64(10 * crest)
+      F64(strength(buoy.volume, route, distance)) / F64(strength_per_loudness * crest)
     }
 
     (scale * F64(note.cosine_at(lag)), scale * F64(note.sine_at(lag)))

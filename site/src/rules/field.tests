@@ -7,7 +7,7 @@ fn center_of(cell: Int) -> Point { Point(middle_of(cell % columns), middle_of(ce
 test "the chart's light agrees with what a whale would hear there" {
   puzzle = voyage.puzzles[each(0..10)]
   singers = puzzle.solving_choir()
-  for beat in 0..puzzle.scene.beats(singers) {
+  for beat in 0..puzzle.scene.beats(singers.limits) {
     lit = layers(puzzle.scene, singers.buoys, beat)
     for cell in 0..columns * rows by 1013 {
       whale = Whale { name: "Test", at: center_of(cell), role: :asleep(1) }
@@ -37,7 +37,7 @@ test "with all beats shown, each cell is as loud as in its loudest beat, and tha
 
   // Where buoys can rest, this puts two notes in one beat.
   singers.set(1, Buoy { ..singers.buoys[1], rests: 1 })
-  beats = puzzle.scene.beats(singers)
+  beats = puzzle.scene.beats(singers.limits)
   shown = blended_layers(puzzle.scene, singers.buoys, beats)
   by_beat = List.filled_by(beats, beat => layers(puzzle.scene, singers.buoys, beat))
   for cell in 0..columns * rows by 37 {

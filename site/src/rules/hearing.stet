@@ -1,6 +1,6 @@
 // What each whale hears, and what it does about it.
 import ./arrivals { Arrival, Call, arrivals_at, is_within_strength, mix, sum_at }
-import ./choir { Choir }
+import ./choir { Choir, Limits }
 import ./ear { HeardNote, height_per_loudness }
 import ./request { Flaw, Request }
 import ./sea { Cliff, Point }
@@ -18,6 +18,8 @@ pub fn Reaction.is_wanted(self) -> Bool { self is :answers | :sleeps }
 
 // The loudness at which a whale starts to take notice.
 pub fn Role.threshold(self) -> Int {
+  claim if self is :asleep(limit) { result == limit }
+
   match self {
     :waiting(request) => request.loudness
     :asleep(limit) => limit
@@ -46,14 +48,15 @@ pub type Hearing {
   // No note runs over into the next beat, where an ear would count it again.
   claim every arrival in @arrivals { arrival.lag + song.note_ticks <= beat_ticks }
 
-pub fn Scene.beats(self, choir: Choir) -> Size { @call.size + choir.limits.rests }
+// A call has room for the longest rest that a buoy may take.
+pub fn Scene.beats(self, limits: Limits) -> Size { @call.size + limits.rests }
 
 pub fn Scene.hearing(self, whale: Whale, choir: Choir) -> Hearing {
   claim result.whale == whale
   claim result.arrivals == arrivals_at(whale.at, choir.buoys, @call, @cliff)
 
   arrivals = arrivals_at(whale.at, choir.buoys, @call, @cliff)
-  samples = mix(arrivals, @beats(choir) * beat_ticks)
+  samples = mix(arrivals, @beats(choir.limits) * beat_ticks)
   prove every tick in 0..samples.size { samples[tick].abs() <= loudest * height_per_loudness } by {
     is_within_strength(arrivals, tick, samples.size)
   }
@@ -77,16 +80,10 @@ pub fn Hearing.reaction(self) -> Reaction {
   claim (result == :answers)
     == (@whale.role is :waiting(request) and request.flaw(ear.notes_in(@samples)) is none)
 
-  // A sleeper either sleeps on or wakes, by its limit alone, and no other whale does either.
+  // A sleeper either sleeps on or wakes, by its limit alone, and no other whale does either. So
+  // nobody sleeps through a sound that's over their limit, even for one tick.
   claim (result == :sleeps) == (@whale.role is :asleep(limit) and stays_within(@samples, limit))
   claim (result == :wakes) == (@whale.role is :asleep(limit) and not stays_within(@samples, limit))
-
-  // Nobody sleeps through a sound that's over their limit, even for one tick.
-  claim if result == :sleeps {
-    every sample in @samples {
-      sample.abs() <= @whale.role.threshold() * height_per_loudness
-    }
-  }
 
   match @whale.role {
     :waiting(request) => if request.flaw(@notes) is some(flaw) {

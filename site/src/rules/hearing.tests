@@ -1,5 +1,5 @@
 import math { tau }
-import ./choir { Bank, Buoy, Limits }
+import ./choir { Bank, Buoy }
 import ./song { Note }
 
 const bank = Bank { center: Point(180, 180), radius: 140 }

@@ -31,7 +31,7 @@ pub fn Sieve.passes(self, puzzle: Puzzle, buoys: [Buoy]) -> Bool {
 
   if not puzzle.limits.allow(buoys) { return false }
   scene = puzzle.scene
-  beats = scene.call.size + puzzle.limits.rests
+  beats = scene.beats(puzzle.limits)
   var sleepers = List<Sleeper>()
   for whale in scene.whales {
     arrivals = arrivals_at(whale.at, buoys, scene.call, scene.cliff)
@@ -68,9 +68,12 @@ fn wakes_anyone(sleepers: [Sleeper], ticks: Size) -> Bool {
   sleepers.any(sleeper => ear.peak(mix(sleeper.arrivals, ticks)) > sleeper.limit)
 }
 
+// How loud a note has to be for the whale to notice it. A loudness is rounded before it's judged,
+// so half a unit under the need will do.
+pub fn line_for(request: Request) -> F64 { F64(request.loudness) - 0.5 }
+
 fn Sieve.may_answer(self, request: Request, arrivals: [Arrival], beats: Int) -> Bool {
-  // A loudness is rounded before it's judged.
-  line = F64(request.loudness) - 0.5
+  line = line_for(request)
   var guesses = List<Guess>()
   for beat in 0..beats {
     sung = arrivals.filter(it => it.beat == beat)

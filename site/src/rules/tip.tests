@@ -84,7 +84,8 @@ test "buoys that solve the puzzle get no tip" {
   expect for_buoys(puzzle, puzzle.solving_choir()) is none
 }
 
-// The ticket's rule, word for word, with every set of buoys heard out in full.
+// README.md's rule for a slider's tip, with every set of buoys heard out in full. The fewest steps
+// win, and a tie goes to the earlier buoy, then to delay, volume and rest, then to the lower value.
 fn plain_slider_tip(puzzle: Puzzle, buoys: [Buoy]) -> List<Buoy>? {
   for steps in 1..=160 {
     for index, buoy in buoys {

@@ -2,7 +2,7 @@
 import ../course
 import ../game
 import ../viewpoint
-import ../rules/arrivals { Arrival }
+import ../rules/arrivals { Arrival, strength_per_loudness }
 import ../rules/choir { letter }
 import ../rules/hearing { Hearing }
 import ../rules/song
@@ -68,6 +68,6 @@ view Lane(name: Str, detail: Str, close_up: CloseUp, reach: Int, children: view(
 view Wave(arrival: Arrival, close_up: CloseUp) {
   <g class={if arrival.route is :direct { "direct" } else { "echo" }}>
     <polyline points={close_up.trace(tick => arrival.sample_at(tick))}/>
-    <path class="dot" d="M{arrival.lag} {-arrival.strength / 10}h0.01"/>
+    <path class="dot" d="M{arrival.lag} {-arrival.strength / strength_per_loudness}h0.01"/>
   </g>
 }
