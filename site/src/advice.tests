@@ -1,8 +1,8 @@
 import random
 import test_tabs { BrowserTab, css, wait }
 import ./playing {
-  SilentSpeaker, ask_for_tip, buoys_shown, open_moored, open_puzzle, readings, says_helped,
-  sing_for_prize, starred, tip_words,
+  SilentSpeaker, ask_for_solution, ask_for_tip, buoys_shown, open_moored, open_puzzle, readings,
+  says_helped, sing, sing_for_prize, starred, tip_words,
 }
 import ./rules/choir { Buoy }
 import ./rules/sea { Point }
@@ -13,7 +13,6 @@ with test_tabs, Speaker = SilentSpeaker {}
 test "a tip changes nothing until it's taken, and is then one step of Undo that earns no star" {
   set_time_limit(120s)
   tab = open_puzzle(1)
-  tab.set_frame_rate(2)
   ask_for_tip(tab)
   expect tip_words(tab) == [
     "Luna's middle note is too faint. Barnaby wakes at the middle note.",
@@ -42,7 +41,7 @@ test "a tip names a volume or a rest" {
   expect tip_words(tab)[..2] == ["Fergus wakes at the low note.", "Set A's volume to 97%."]
 
   tab.click("Puzzle 8")
-  playing.ask_for_solution(tab)
+  ask_for_solution(tab)
   tab.type("Rest of D", "1")
   ask_for_tip(tab)
   expect tip_words(tab)[1] == "Set D's rest to 2 beats."
@@ -51,7 +50,6 @@ test "a tip names a volume or a rest" {
 test "buoys that solve the puzzle are only told to sing, which is no help" {
   set_time_limit(120s)
   tab = open_puzzle(1)
-  tab.set_frame_rate(2)
   tab.type("Delay of B", "41")
   ask_for_tip(tab)
   expect tip_words(tab) == ["Your buoys already solve it. Sing the call!"]
@@ -99,7 +97,6 @@ fn numbers_in(text: Str) -> List<Int> {
 test "six presses solve the late puzzles, and each does just what its tip promised" {
   set_time_limit(120s)
   tab = open_puzzle(1)
-  tab.set_frame_rate(1)
   tab.click(each("Puzzle 8", "Puzzle 9", "Puzzle 10", "Open sea"))
   if each(false, true) and tab.is_visible("Haul in B") { tab.click("Haul in B") }
   var steps: List<List<Text>> = [buoys_shown(tab)]
@@ -127,7 +124,6 @@ test "six presses solve the late puzzles, and each does just what its tip promis
 test "a tip that's declined or withdrawn stays away, and the same buoys get it again" {
   set_time_limit(120s)
   tab = open_puzzle(2)
-  tab.set_frame_rate(1)
   ask_for_tip(tab)
   words = tip_words(tab)
   expect words[1].starts_with("Moor B at the mark") and tab.count(css(".mark")) == 1
@@ -162,7 +158,6 @@ test "a tip that another tab has overtaken can't be taken, even by a tab that wa
 test "a tip in one tab costs the star in every tab, until Start over" {
   set_time_limit(120s)
   (one, other) = (open_puzzle(1), open_puzzle(1))
-  for tab in [one, other] { tab.set_frame_rate(1) }
   ask_for_tip(one)
   other.type("Delay of B", "41")
   expect tip_words(one) == []
@@ -182,7 +177,6 @@ test "the longest tip and the chart are both in view, in each layout" {
   set_time_limit(120s)
   (width, height) = each((320, 568), (568, 320), (844, 340), (932, 430), (900, 561), (1366, 700))
   tab = open_puzzle(10)
-  tab.set_frame_rate(1)
   tab.resize(width, height)
   ask_for_tip(tab)
   for is_last in [false, true] {
@@ -205,7 +199,7 @@ fn make(move: Move, tab: BrowserTab) {
       if not tab.is_visible("Do it") { ask_for_tip(tab) }
       if tab.is_visible("Do it") { tab.click("Do it") }
     }
-    :solution => playing.ask_for_solution(tab)
+    :solution => ask_for_solution(tab)
     :own_solution => tab.type("Delay of B", "40")
     :undo => tab.press("ctrl+z")
     :redo => tab.press("ctrl+shift+z")
@@ -222,7 +216,6 @@ test "whatever two tabs do, buoys that were given are helped, and only Start ove
   set_time_limit(240s)
   var rng = random.new(each(1, 2, 3))
   tabs = [open_puzzle(1), open_puzzle(1)]
-  for tab in tabs { tab.set_frame_rate(1) }
   moves = Move.all[..] + [Move.undo, Move.undo, Move.redo, Move.start_over, Move.start_over]
   var was_helped = false
   for _ in 0..30 {
@@ -241,7 +234,7 @@ test "whatever two tabs do, buoys that were given are helped, and only Start ove
     if move == :start_over { expect not is_helped } else if was_helped { expect is_helped }
     if move is :own_solution | :reload { expect is_helped == was_helped }
     if is_given and move is :undo | :redo | :reload | :damage {
-      _ = playing.sing(tab)
+      _ = sing(tab)
       expect starred(tab) == []
     }
 

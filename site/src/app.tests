@@ -45,7 +45,6 @@ test "a double click on Moor leaves the new buoy as it came" {
 test "random play doesn't break the page" {
   set_time_limit(120s)
   tab = open_puzzle(each(1, 8, 10))
-  tab.set_frame_rate(2)
   tab.run_random_steps(40)
 }
 
@@ -155,8 +154,7 @@ test "Nod sleeps on at 30" {
 
 test "puzzle 1 goes just as README.md shows" {
   set_time_limit(120s)
-  tab = open_tab("/")
-  tab.set_frame_rate(2)
+  tab = open_puzzle(1)
   expect tab.texts(css(".figures")) == ["Faintest note 6, needs 80", "Hears 106, wakes over 20"]
   tab.type("Delay of B", "41")
   expect readings(tab)[2] == "2.05 ms"

@@ -1,7 +1,10 @@
 import json
 import random
 import test_tabs { BrowserTab, css }
-import ./playing { Device, open_on, open_puzzle, point, readings }
+import ./playing {
+  Device, ask_for_solution, middle, open_moored, open_puzzle, places, point, readings, spot_in,
+  touch_spot,
+}
 import ./rules/choir { Buoy }
 import ./rules/sea { Point }
 
@@ -51,19 +54,13 @@ test "a second finger on another buoy doesn't steal the drag" {
   expect tab.attribute("Buoy B", "transform") == "translate(130 208)"
 }
 
-// It aims by the page, so that the finger comes down whether or not the slider takes touches.
-fn touch_slider(tab: BrowserTab, label: Str, finger: Int) {
-  (slider, page) = (tab.bounding_box(label), tab.bounding_box(css(".page")))
-  tab.finger_down(css(".page"), slider.x - page.x + 60.0, slider.y - page.y + 12.0, finger: finger)
-}
-
 test "a second finger on a slider doesn't move it, or split the drag" {
   tab = open_puzzle(1)
   chart = css("#chart")
   tab.finger_down(chart, 130.0, 208.0)
   tab.finger_move(chart, 120.0, 204.0)
-  touch_slider(tab, "Delay of A", 2)
-  tab.finger_move("Delay of A", 100.0, 12.0, finger: 2)
+  touch_spot(tab, middle(tab.bounding_box("Delay of A")), finger: 2)
+  tab.finger_move("Delay of A", 140.0, 12.0, finger: 2)
   tab.finger_up(finger: 2)
   tab.finger_move(chart, 110.0, 220.0)
   tab.finger_up()
@@ -72,24 +69,17 @@ test "a second finger on a slider doesn't move it, or split the drag" {
   expect tab.attribute("Buoy B", "transform") == "translate(130 208)"
 
   // The same touch does move it once the buoy has been let go.
-  touch_slider(tab, "Delay of A", 2)
-  tab.finger_move("Delay of A", 100.0, 12.0, finger: 2)
+  touch_spot(tab, middle(tab.bounding_box("Delay of A")), finger: 2)
+  tab.finger_move("Delay of A", 140.0, 12.0, finger: 2)
   expect readings(tab)[0] != "0.00 ms"
 }
 
-fn places(tab: BrowserTab) -> List<Text?> {
-  List.filled_by(tab.count(css(".buoy")), i => tab.attribute(css(".buoy.buoy-{i}"), "transform"))
-}
-
-fn drawn_at(spots: [(Int, Int)]) -> List<Text?> {
-  spots.map(((x, y)) => some("translate({x} {y})"))
-}
+fn drawn_at(spots: [(Int, Int)]) -> List<Text> { spots.map(((x, y)) => "translate({x} {y})") }
 
 test "whatever three fingers do, a buoy follows just the first, and its drag is one step of Undo" {
   set_time_limit(120s)
   var rng = random.new(each(1, 2, 3))
   tab = open_puzzle(1)
-  tab.set_frame_rate(2)
   chart = css("#chart")
   var spots: List<(Int, Int)> = [(130, 152), (130, 208)]
   var before_drags = List<List<(Int, Int)>>()
@@ -116,7 +106,7 @@ test "whatever three fingers do, a buoy follows just the first, and its drag is 
         0 | 1 =>
           tab.finger_down(chart, F64(spots[landing].0), F64(spots[landing].1), finger: finger)
         2 => tab.finger_down(chart, 300.0, 100.0, finger: finger)
-        else => touch_slider(tab, "Volume of B", finger)
+        else => touch_spot(tab, middle(tab.bounding_box("Volume of B")), finger: finger)
       }
 
       down.add(finger)
@@ -206,8 +196,8 @@ test "no buoy moves once the button is up, whatever interrupted its drag" {
     tab.pointer_down()
     tab.press_in(away, "enter")
     front = css(if away == "Hint" { "dialog" } else { "html" })
-    corner = tab.bounding_box(front)
-    tab.point_at(front, 100.0 - corner.x, released_y - corner.y)
+    (x, y) = spot_in(tab, front, (100.0, released_y))
+    tab.point_at(front, x, y)
     tab.pointer_up()
     tab.press_in(back, "enter")
     moored = tab.attribute("Buoy B", "transform")
@@ -231,8 +221,8 @@ fn drag(tab: BrowserTab, device: Device, from: (Int, Int), to: (Int, Int)) {
 
 test "a finger on B drags B, though D is within its reach" {
   set_time_limit(120s)
-  tab = open_on(:phone, 8)
-  playing.ask_for_solution(tab)
+  tab = open_puzzle(8, device: :phone)
+  ask_for_solution(tab)
   drag(tab, :phone, (637, 290), (637, 270))
   expect places(tab) == drawn_at([(630, 252), (637, 270), (668, 266), (609, 285)])
 }
@@ -240,7 +230,7 @@ test "a finger on B drags B, though D is within its reach" {
 test "of two close buoys, a drag takes the nearer, or the later if they're as near" {
   set_time_limit(120s)
   device = each(Device.laptop, Device.phone)
-  tab = open_on(device, 2)
+  tab = open_puzzle(2, device: device)
   tab.click("Moor B")
   drag(tab, device, (185, 200), (155, 200))
   for (x, expected) in [(145, [(140, 170), (155, 200)]), (150, [(140, 200), (155, 170)])] {
@@ -258,7 +248,7 @@ test "in any huddle, a press takes the nearest buoy within reach, and the keys t
   set_time_limit(240s)
   (device, reach) = each((Device.laptop, 17), (Device.phone, 29))
   var rng = random.new(u64.wrap(reach))
-  tab = open_on(device, 8)
+  tab = open_puzzle(8, device: device)
   for _ in 0..24 {
     // These grids are coarse, so that there are many ties.
     var spots =
@@ -285,7 +275,7 @@ test "in any huddle, a press takes the nearest buoy within reach, and the keys t
 }
 
 test "the buoy that lights up under the mouse is the one that a press would take" {
-  tab = playing.open_moored(2, [Buoy { at: Point(140, 200) }, Buoy { at: Point(155, 200) }])
+  tab = open_moored(2, [Buoy { at: Point(140, 200) }, Buoy { at: Point(155, 200) }])
   for (x, lit) in [(150.0, "B"), (145.0, "A")] {
     point(tab, x, 200.0)
     expect tab.texts(css("#chart:has(.buoy:hover) .aimed-at")) == [lit]

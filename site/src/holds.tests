@@ -1,6 +1,6 @@
 import test_tabs { role }
 import ./playing {
-  ask_for_solution, buoys_shown, open_on, open_puzzle, open_solution, point, readings, says_helped,
+  ask_for_solution, buoys_shown, open_puzzle, open_solution, point, readings, says_helped,
   sing_for_prize, thumb_at,
 }
 
@@ -19,7 +19,7 @@ test "a drag that outlasts another tab's Start over brings the help back with it
 
 test "a slider that's held through Start over brings the help back with the solution's delay" {
   set_time_limit(120s)
-  tab = open_on(:laptop, 1)
+  tab = open_puzzle(1, device: :laptop)
   ask_for_solution(tab)
   thumb = thumb_at(tab, "Delay of B", 41, 160)
   tab.point_at("Delay of B", thumb, 12.0)
@@ -45,7 +45,7 @@ type Restart = by_keys | in_another_tab | before_a_round_trip
 test "nothing that's held through Start over can bring a given value back without its help" {
   set_time_limit(240s)
   (slider, most) = each(("Delay of B", 160), ("Volume of B", 100), ("Rest of A", 2))
-  (tab, other) = (open_on(:laptop, 8), open_on(:laptop, 8))
+  (tab, other) = (open_puzzle(8, device: :laptop), open_puzzle(8, device: :laptop))
   (first, start_over) = (buoys_shown(tab), role(:button, "Start over"))
   for holder in Holder.all {
     for restart in Restart.all {
@@ -98,7 +98,7 @@ test "nothing that's held through Start over can bring a given value back withou
 
 test "a held slider does nothing to the next puzzle" {
   set_time_limit(120s)
-  tab = open_on(:laptop, 1)
+  tab = open_puzzle(1, device: :laptop)
   ask_for_solution(tab)
   tab.point_at("Delay of B", 60.0, 12.0)
   tab.pointer_down()
@@ -111,7 +111,7 @@ test "a held slider does nothing to the next puzzle" {
 
 test "a held buoy or slider brings its help back only with a change of its own kind" {
   set_time_limit(120s)
-  tab = open_on(:laptop, 1)
+  tab = open_puzzle(1, device: :laptop)
   for (held, nudged, is_helped) in [
     ("Buoy B", "Delay of A", false),
     ("Buoy B", "Buoy A", false),
@@ -131,7 +131,7 @@ test "a held buoy or slider brings its help back only with a change of its own k
 
 test "a tab that has missed Start over can't step from a given value without its help" {
   set_time_limit(120s)
-  tab = open_on(:laptop, 1)
+  tab = open_puzzle(1, device: :laptop)
   for is_by_key in [false, true] {
     ask_for_solution(tab)
     tab.store(:local, "logbook", `{"helped":[[1,false]]}`, is_heard: false)
@@ -143,7 +143,7 @@ test "a tab that has missed Start over can't step from a given value without its
 test "a buoy that an unheard Start over took away brings its help back only if it was held" {
   set_time_limit(120s)
   is_held = each(false, true)
-  tab = open_on(:laptop, 2)
+  tab = open_puzzle(2, device: :laptop)
   ask_for_solution(tab)
   tab.hover("Buoy B")
   if is_held { tab.pointer_down() }

@@ -1,6 +1,6 @@
 import random
 import test_tabs { css, role, wait }
-import ./playing { open_logbook, open_puzzle, open_solution, readings, sing }
+import ./playing { open_logbook, open_puzzle, open_solution, readings, says_helped, sing }
 import ./rules/choir
 
 with test_tabs
@@ -211,5 +211,5 @@ test "a saved buoy whose settings are missing gets their defaults, and isn't hel
     `{"buoys":[[1,[{"at":{"x":130,"y":152},"delay":0,"volume":70,"rests":0},`
       + `{"at":{"x":130,"y":208}}]]],"helped":[[1,false]]}`
   )
-  expect readings(tab) == ["0.00 ms", "70%", "0.00 ms", "100%"] and not playing.says_helped(tab)
+  expect readings(tab) == ["0.00 ms", "70%", "0.00 ms", "100%"] and not says_helped(tab)
 }

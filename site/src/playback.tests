@@ -1,5 +1,5 @@
-import test_tabs { BrowserTab, css, wait }
-import ./playing { SilentSpeaker, open_puzzle, open_solution }
+import test_tabs { css, wait }
+import ./playing { SilentSpeaker, open_puzzle, open_solution, outcome }
 import ./rules/choir { Buoy }
 import ./rules/ear
 import ./rules/voices
@@ -32,7 +32,7 @@ test "a change is heard at once, and is as loud as the page says" {
 }
 
 test "listening ends at a second press, or in another puzzle" {
-  tab = open_puzzle(1)
+  tab = open_puzzle(1, frame_rate: 10)
   tab.click("Listen as Luna")
   wait(2100ms)
 
@@ -42,8 +42,6 @@ test "listening ends at a second press, or in another puzzle" {
   tab.click(each("Listen as Luna", "Puzzle 7"))
   expect Speaker.stop.calls.size > stops and tab.count(css(".playhead")) == 0
 }
-
-fn outcome(tab: BrowserTab) -> Text { tab.texts(css("#outcome"))[0] }
 
 test "a call that comes together is heard, and then answered" {
   tab = open_puzzle(1)
@@ -160,7 +158,6 @@ test "every whale's reply is heard, whichever one the player is listening as" {
 
 test "Otto neither sings nor is shown to, when his notes come in the wrong order" {
   tab = open_puzzle(9)
-  tab.set_frame_rate(2)
   tab.click("Sing the call")
   wait(5s)
   expect outcome(tab) == "Otto hears the notes in the wrong order."

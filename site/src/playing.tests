@@ -4,18 +4,9 @@ import test_tabs { BoundingBox, BrowserTab, css, open_blank_tab, wait }
 import ./rules/choir { Buoy }
 import ./speaker { Speaker }
 
-// The water is painted on every frame, so fewer frames make for quicker tests.
-pub fn open_puzzle(number: Int) -> BrowserTab {
-  tab = open_blank_tab()
-  tab.resize(1366, 900)
-  tab.set_frame_rate(10)
-  tab.visit("/")
-  tab.click("Puzzle {number}")
-  tab
-}
-
-// A laptop has a mouse, and the others have touch screens.
+// A desktop or a laptop has a mouse, and the others have touch screens.
 pub table Device    | width: Int | height: Int | is_touched: Bool {
+  desktop           | 1366       | 900         | false
   laptop            | 1366       | 768         | false
   low_laptop        | 1366       | 600         | false
   phone             | 390        | 844         | true
@@ -23,11 +14,12 @@ pub table Device    | width: Int | height: Int | is_touched: Bool {
   phone_on_its_side | 844        | 340         | true
 }
 
-pub fn open_on(device: Device, number: Int) -> BrowserTab {
+// The water is painted on every frame, so only a test that watches the frames should ask for more.
+pub fn open_puzzle(number: Int, device: Device = :desktop, frame_rate: Int = 2) -> BrowserTab {
   tab = open_blank_tab()
   if device.is_touched { tab.add_touch_screen() }
   tab.resize(device.width, device.height)
-  tab.set_frame_rate(1)
+  tab.set_frame_rate(frame_rate)
   tab.visit("/")
   tab.click("Puzzle {number}")
   tab
@@ -43,15 +35,27 @@ pub fn stands_at(tab: BrowserTab, target: Str, place: BoundingBox) -> Bool {
   now.0.is_near(before.0, 0.01) and now.1.is_near(before.1, 0.01)
 }
 
+// A step has to name an element that takes presses, and what's at a spot may be locked or unknown.
+// So this gives a spot of the window from the corner of one that's behind it.
+pub fn spot_in(tab: BrowserTab, backdrop: Str, spot: (F64, F64)) -> (F64, F64) {
+  box = tab.bounding_box(backdrop)
+  (spot.0 - box.x, spot.1 - box.y)
+}
+
+// Puts a finger down on whatever is at that spot of the window.
+pub fn touch_spot(tab: BrowserTab, spot: (F64, F64), finger: Int = 1) {
+  (x, y) = spot_in(tab, css(".page"), spot)
+  tab.finger_down(css(".page"), x, y, finger: finger)
+}
+
 // Presses whatever is at that spot of the window, too late to be dropped as half of a double press.
 pub fn press_spot(tab: BrowserTab, device: Device, spot: (F64, F64)) {
   wait(600ms)
-  page = tab.bounding_box(css(".page"))
-  (x, y) = (spot.0 - page.x, spot.1 - page.y)
   if device.is_touched {
-    tab.finger_down(css(".page"), x, y)
+    touch_spot(tab, spot)
     tab.finger_up()
   } else {
+    (x, y) = spot_in(tab, css(".page"), spot)
     tab.point_at(css(".page"), x, y)
     tab.pointer_down()
     tab.pointer_up()
@@ -60,7 +64,6 @@ pub fn press_spot(tab: BrowserTab, device: Device, spot: (F64, F64)) {
 
 pub fn open_solution(number: Int) -> BrowserTab {
   tab = open_puzzle(number)
-  tab.set_frame_rate(2)
   ask_for_solution(tab)
   tab
 }
@@ -79,24 +82,28 @@ pub fn tip_words(tab: BrowserTab) -> List<Text> { tab.texts(css("#tip p")) }
 
 pub fn says_helped(tab: BrowserTab) -> Bool { tab.has_text(css("#helped"), "You've had help") }
 
-pub fn open_logbook(text: Str) -> BrowserTab {
-  tab = open_puzzle(1)
-  tab.set_frame_rate(2)
+pub fn open_logbook(text: Str, frame_rate: Int = 2) -> BrowserTab {
+  tab = open_puzzle(1, frame_rate: frame_rate)
   tab.store(:local, "logbook", text)
   tab.reload()
   tab
 }
 
 // Opens a puzzle with the buoys that an earlier visit left there.
-pub fn open_moored(number: Int, buoys: List<Buoy>) -> BrowserTab {
-  open_logbook(json.fill(`{"last_opened":?,"buoys":[[?,?]]}`, number, number, buoys))
+pub fn open_moored(number: Int, buoys: List<Buoy>, frame_rate: Int = 2) -> BrowserTab {
+  open_logbook(
+    json.fill(`{"last_opened":?,"buoys":[[?,?]]}`, number, number, buoys),
+    frame_rate: frame_rate,
+  )
 }
+
+pub fn outcome(tab: BrowserTab) -> Text { tab.texts(css("#outcome"))[0] }
 
 // Sings the call, and returns what the page says came of it.
 pub fn sing(tab: BrowserTab) -> Text {
   tab.click("Sing the call")
   wait(5s)
-  tab.texts(css("#outcome"))[0]
+  outcome(tab)
 }
 
 // Sings the call, and returns what the page says it won, if anything.
@@ -109,19 +116,28 @@ pub fn starred(tab: BrowserTab) -> List<Text> { tab.texts(css(".stop:has(.star)"
 
 pub fn point(tab: BrowserTab, x: F64, y: F64) { tab.point_at(css("#chart"), x, y) }
 
-// Where the middle of a slider's thumb is, at an amount.
+// Where the middle of a slider's thumb is, at an amount. It's 16 wide, so that goes from 8 inside
+// one end to 8 inside the other.
 pub fn thumb_at(tab: BrowserTab, slider: Str, amount: Int, most: Int) -> F64 {
   8.0 + (tab.bounding_box(slider).width - 16.0) * F64(amount) / F64(most)
 }
 
 pub fn readings(tab: BrowserTab) -> List<Text> { tab.texts(css(".reading")) }
 
+pub fn places(tab: BrowserTab) -> List<Text> {
+  List.filled_by(tab.count(css(".buoy")), i => {
+    tab.attribute(css(".buoy.buoy-{i}"), "transform") else panic("a buoy has a place")
+  })
+}
+
 // Each buoy's place and settings, as the page shows them.
 pub fn buoys_shown(tab: BrowserTab) -> List<Text> {
-  List.filled_by(tab.count(css(".buoy")), i => {
-    place = tab.attribute(css(".buoy.buoy-{i}"), "transform") else ""
-    "{place} {tab.texts(css(".settings.buoy-{i} .reading")).join(" ")}"
-  })
+  var shown = places(tab)
+  for i, edit buoy in shown {
+    buoy.add(" {tab.texts(css(".settings.buoy-{i} .reading")).join(" ")}")
+  }
+
+  shown
 }
 
 // It makes no sound. A test reads what it was asked to play from `Speaker.play.calls`.

@@ -28,7 +28,6 @@ test "Next opens the open sea's next puzzle though it's solved, and Open sea pas
 test "Previous drops a call that's spreading, and each puzzle is left with its own buoys and help" {
   set_time_limit(120s)
   tab = open_puzzle(1)
-  tab.set_frame_rate(2)
   for _ in 0..2 { tab.click("Open sea") }
   ask_for_solution(tab)
   solution = buoys_shown(tab)

@@ -1,5 +1,5 @@
-import test_tabs { css, wait }
-import ./playing { open_puzzle }
+import test_tabs { wait }
+import ./playing { open_puzzle, outcome }
 
 test "the browser's own audio takes a loop, a swap, a call and an answer" with test_tabs {
   tab = open_puzzle(1)
@@ -7,5 +7,5 @@ test "the browser's own audio takes a loop, a swap, a call and an answer" with t
   tab.type("Delay of B", "41")
   tab.click("Sing the call")
   wait(6s)
-  expect tab.texts(css("#outcome")) == ["Luna answers! Nobody wakes."]
+  expect outcome(tab) == "Luna answers! Nobody wakes."
 }

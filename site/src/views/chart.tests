@@ -4,7 +4,7 @@ import ../playing { open_moored, open_puzzle }
 with test_tabs
 
 test "the call spreads from its buoy, and from the buoy's image in the cliff" {
-  tab = open_puzzle(6)
+  tab = open_puzzle(6, frame_rate: 10)
   tab.type("Delay of A", "100")
   tab.click("Sing the call")
   expect tab.count(css(".front")) == 0
@@ -17,7 +17,7 @@ test "the call spreads from its buoy, and from the buoy's image in the cliff" {
 }
 
 test "the water and the buoys show the beat that's picked" {
-  tab = open_puzzle(9)
+  tab = open_puzzle(9, frame_rate: 10)
   tab.type("Rest of B", "2")
   scale = tab.bounding_box(css("#water")).width / 720.0
   (beat, silent, is_high) =
@@ -30,7 +30,7 @@ test "the water and the buoys show the beat that's picked" {
 }
 
 test "the chart keeps up with the call as it's sung" {
-  tab = open_puzzle(9)
+  tab = open_puzzle(9, frame_rate: 10)
   tab.type("Rest of B", "2")
   tab.click("Sing the call")
   wait(1800ms)
@@ -40,7 +40,7 @@ test "the chart keeps up with the call as it's sung" {
 }
 
 test "the call is seen to spread, though the first buoy to start is turned right down" {
-  tab = open_puzzle(9)
+  tab = open_puzzle(9, frame_rate: 10)
   tab.type("Volume of A", "0")
   tab.type("Rest of B", "2")
   tab.click("Sing the call")
@@ -51,7 +51,7 @@ test "the call is seen to spread, though the first buoy to start is turned right
 test "the buoys that are seen to start the call are those that are heard first" {
   set_time_limit(120s)
   volumes = each([100, 100], [0, 1], [1, 0], [0, 0])
-  tab = open_puzzle(9)
+  tab = open_puzzle(9, frame_rate: 10)
   for i, volume in volumes { tab.type("Volume of {letter(i)}", "{volume}") }
   for rests in [[0, 2], [1, 1], [2, 1]] {
     for i, beats in rests { tab.type("Rest of {letter(i)}", "{beats}") }
@@ -72,8 +72,11 @@ fn glow_at_tuck(tab: BrowserTab) -> Int {
 
 test "Tuck wakes in the dark of beat 1, and All beats shows why, except while the call is sung" {
   set_time_limit(120s)
-  tab = open_moored(4, [Buoy { at: Point(540, 70) }, Buoy { at: Point(610, 150), delay: 99 }])
-  tab.set_frame_rate(10)
+  tab = open_moored(
+    4,
+    [Buoy { at: Point(540, 70) }, Buoy { at: Point(610, 150), delay: 99 }],
+    frame_rate: 10,
+  )
   wait(600ms)
   expect tab.texts(css(".figures"))[1] == "Hears 99, wakes over 21" and glow_at_tuck(tab) < 25
   tab.click("All beats")

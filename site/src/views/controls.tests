@@ -1,19 +1,13 @@
 import random
-import test_tabs { BrowserTab, css, wait }
+import test_tabs { BrowserTab, css, role, wait }
 import ../playing {
-  stands_at, Device, middle, open_on, press_spot, SilentSpeaker, ask_for_solution, ask_for_tip,
-  says_helped, starred, tip_words, buoys_shown, open_logbook, open_puzzle, point, readings, sing,
-  sing_for_prize,
+  Device, SilentSpeaker, ask_for_solution, ask_for_tip, buoys_shown, middle, open_logbook,
+  open_puzzle, point, press_spot, readings, says_helped, sing, sing_for_prize, stands_at, starred,
+  tip_words, touch_spot,
 }
 import ../speaker { Speaker }
 
 with test_tabs, Speaker = SilentSpeaker {}
-
-fn open_slowly(number: Int) -> BrowserTab {
-  tab = open_puzzle(number)
-  tab.set_frame_rate(1)
-  tab
-}
 
 fn says_kept(tab: BrowserTab) -> Bool {
   tab.texts(css("#kept[role=status]")) == ["These buoys are kept."]
@@ -25,7 +19,7 @@ fn figures(tab: BrowserTab) -> List<Text> {
 
 test "Bring back returns to the kept buoys, as one step of Undo, and they stay kept" {
   set_time_limit(120s)
-  tab = open_slowly(1)
+  tab = open_puzzle(1)
   expect tab.is_disabled("Bring back") and not says_kept(tab)
   tab.type("Delay of B", "30")
   tab.click("Keep")
@@ -44,7 +38,7 @@ test "Bring back returns to the kept buoys, as one step of Undo, and they stay k
 
 test "a kept set has the number of buoys, and each one's place, delay, volume and rest" {
   set_time_limit(120s)
-  tab = open_slowly(8)
+  tab = open_puzzle(8)
   tab.type("Delay of B", "20")
   tab.type("Volume of B", "70")
   tab.type("Rest of B", "2")
@@ -68,7 +62,7 @@ test "a kept set has the number of buoys, and each one's place, delay, volume an
 
 test "a kept set outlasts Start over and a reload, in its own puzzle, and can earn a star" {
   set_time_limit(120s)
-  tab = open_slowly(1)
+  tab = open_puzzle(1)
   tab.type("Delay of B", "41")
   tab.click("Keep")
   tab.click("Start over")
@@ -94,7 +88,7 @@ test "a kept set outlasts Start over and a reload, in its own puzzle, and can ea
 
 test "tabs share one kept set, and the last to keep replaces it" {
   set_time_limit(120s)
-  (one, other) = (open_slowly(1), open_slowly(1))
+  (one, other) = (open_puzzle(1), open_puzzle(1))
   one.type("Delay of B", "30")
   one.click("Keep")
   other.type("Delay of B", "60")
@@ -107,7 +101,7 @@ test "tabs share one kept set, and the last to keep replaces it" {
 test "Bring back stops a call, and Keep neither stops one nor is a step of Undo" {
   set_time_limit(120s)
   sung_for = each(500ms, 1700ms)
-  tab = open_slowly(1)
+  tab = open_puzzle(1)
   tab.click("Keep")
   expect tab.is_disabled("Undo")
   tab.type("Delay of B", "41")
@@ -133,7 +127,7 @@ test "Bring back stops a call, and Keep neither stops one nor is a step of Undo"
 
 test "a damaged kept set counts as nothing kept, and costs neither the win nor the buoys" {
   set_time_limit(120s)
-  tab = open_slowly(1)
+  tab = open_puzzle(1)
   tab.type("Delay of B", "41")
   _ = sing(tab)
   tab.click("Keep")
@@ -163,7 +157,7 @@ test "a kept set comes back only if it has buoys, and its puzzle allows them" {
 
 test "the keys still undo a Bring back, though its button had the focus and is now disabled" {
   set_time_limit(120s)
-  tab = open_slowly(1)
+  tab = open_puzzle(1)
   tab.click("Keep")
   tab.type("Delay of B", "30")
   tab.press_in("Bring back", "enter")
@@ -175,7 +169,7 @@ test "the keys still undo a Bring back, though its button had the focus and is n
 
 test "Keep and Bring back fit under Undo, and stay put when the buoys are kept" {
   set_time_limit(120s)
-  tab = open_slowly(8)
+  tab = open_puzzle(8)
   for width in [320, 390, 1366] {
     tab.resize(width, 1400)
     tab.click("Delay of A, more")
@@ -193,7 +187,7 @@ test "Keep and Bring back fit under Undo, and stay put when the buoys are kept" 
 test "given buoys that were kept earn no star after Start over, whatever becomes of their record" {
   set_time_limit(120s)
   (is_a_tip, record) = each((true, "true"), (false, "true"), (false, "0"))
-  tab = open_slowly(1)
+  tab = open_puzzle(1)
   if is_a_tip {
     ask_for_tip(tab)
     tab.click("Do it")
@@ -216,7 +210,7 @@ test "given buoys that were kept earn no star after Start over, whatever becomes
 
 test "Bring back withdraws a tip and leaves its help, but the player's own set outlasts that" {
   set_time_limit(120s)
-  tab = open_slowly(1)
+  tab = open_puzzle(1)
   tab.type("Delay of B", "41")
   tab.click("Keep")
   tab.type("Delay of B", "30")
@@ -231,7 +225,7 @@ test "Bring back withdraws a tip and leaves its help, but the player's own set o
 
 test "Keep leaves a tip on offer, and a run of changes as one step of Undo" {
   set_time_limit(120s)
-  tab = open_slowly(1)
+  tab = open_puzzle(1)
   for control in ["Delay of A, more", "Keep", "Delay of A, more"] { tab.click(control) }
   ask_for_tip(tab)
   tab.click("Keep")
@@ -242,7 +236,7 @@ test "Keep leaves a tip on offer, and a run of changes as one step of Undo" {
 
 test "a tab that has missed another's work keeps what it shows, and brings back the latest set" {
   set_time_limit(120s)
-  tab = open_slowly(1)
+  tab = open_puzzle(1)
   tab.type("Delay of B", "60")
   tab.click("Keep")
   tab.type("Delay of B", "70")
@@ -261,10 +255,10 @@ test "a tab that has missed another's work keeps what it shows, and brings back 
 
 test "Keep and Bring back go on working when nothing can be saved, and the page says so" {
   set_time_limit(120s)
-  tab = open_slowly(1)
+  tab = open_puzzle(1)
   tab.set_storage_full(true)
   tab.click("Keep")
-  expect tab.has_text(test_tabs.role(:alert), "couldn't be saved")
+  expect tab.has_text(role(:alert), "couldn't be saved")
   tab.type("Delay of B", "30")
   tab.click("Bring back")
   expect readings(tab)[2] == "0.80 ms"
@@ -272,14 +266,14 @@ test "Keep and Bring back go on working when nothing can be saved, and the page 
 
 test "a finger can't bring buoys back while one is held" {
   set_time_limit(120s)
-  tab = open_slowly(1)
+  tab = open_puzzle(1)
   tab.click("Keep")
   point(tab, 130.0, 208.0)
   tab.pointer_down()
   point(tab, 120.0, 204.0)
-  (button, bar) = (tab.bounding_box("Bring back"), tab.bounding_box(css(".toolbar")))
+  button = middle(tab.bounding_box("Bring back"))
   for is_held in [true, false] {
-    tab.finger_down(css(".toolbar"), button.x - bar.x + 20.0, button.y - bar.y + 10.0)
+    touch_spot(tab, button)
     tab.finger_up()
     expect tab.attribute("Buoy B", "transform")
       == if is_held { "translate(120 204)" } else { "translate(130 208)" }
@@ -295,7 +289,7 @@ type Move = tune | solution | keep | bring_back | start_over | other_puzzle | re
 test "whatever two tabs do, each puzzle brings back the buoys last kept in it, and their help" {
   set_time_limit(240s)
   var rng = random.new(each(1, 2))
-  tabs = [open_slowly(1), open_slowly(1)]
+  tabs = [open_puzzle(1), open_puzzle(1)]
   moves = Move.all[..] + [Move.tune, Move.keep, Move.bring_back, Move.bring_back, Move.start_over]
   var puzzles = [1, 1], returns = 0
   var kept = Map<Int, (List<Text>, Bool)>()
@@ -345,7 +339,7 @@ test "whatever two tabs do, each puzzle brings back the buoys last kept in it, a
 test "three presses in one spot undo three steps, and three more redo them" {
   set_time_limit(120s)
   device = each(Device.laptop, Device.phone)
-  tab = open_on(device, 2)
+  tab = open_puzzle(2, device: device)
   for control in ["Moor B", "Start over", "Delay of A, more"] { tab.click(control) }
   alone: List<Text> = ["0.00 ms", "100%"]
   undo = middle(tab.bounding_box("Undo"))
@@ -362,7 +356,7 @@ test "three presses in one spot undo three steps, and three more redo them" {
 
 test "two taps of Redo in one spot moor two buoys, and retune neither" {
   set_time_limit(120s)
-  tab = open_on(:phone, 8)
+  tab = open_puzzle(8, device: :phone)
   for control in ["Moor C", "Moor D", "Undo", "Undo"] { tab.click(control) }
   redo = middle(tab.bounding_box("Redo"))
   for _ in 0..2 { press_spot(tab, :phone, redo) }
@@ -382,7 +376,7 @@ test "no button that changes the buoys moves any of them, whatever comes and goe
   set_time_limit(240s)
   device = Device.all[each(0..Device.all.size)]
   var rng = random.new(u64.wrap(device.height))
-  tab = open_on(device, 8)
+  tab = open_puzzle(8, device: device)
   tab.click("Keep")
   always_there: List<Text> = ["Undo", "Redo", "Start over", "Bring back"]
   buttons = always_there + ["Undo", css(".moor"), css("button", showing: "Haul in")]

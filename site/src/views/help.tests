@@ -28,7 +28,6 @@ test "a hint leaves the buoys alone, and a solution can be undone" {
 test "the whole voyage can be played, and leads to the open sea" {
   set_time_limit(120s)
   tab = open_puzzle(1)
-  tab.set_frame_rate(2)
   for _ in 1..=11 {
     tab.click("Hint")
     tab.click("Show me a solution")

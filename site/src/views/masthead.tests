@@ -1,8 +1,8 @@
 import json
 import test_tabs { BrowserTab, css, wait }
 import ../playing {
-  buoys_shown, point, ask_for_solution, open_logbook, open_puzzle, open_solution, readings,
-  says_helped, sing_for_prize, starred,
+  ask_for_solution, buoys_shown, middle, open_logbook, open_puzzle, open_solution, point,
+  press_spot, readings, says_helped, sing_for_prize, stands_at, starred,
 }
 import ../rules/choir { letter }
 import ../rules/open_sea
@@ -12,7 +12,6 @@ with test_tabs
 test "the written hint is free, a shown solution isn't, and a star stays" {
   set_time_limit(120s)
   tab = open_puzzle(1)
-  tab.set_frame_rate(2)
   tab.click("Hint")
   tab.click("I'll try that")
   tab.type("Delay of B", "41")
@@ -92,7 +91,6 @@ test "a tab that has missed another's help earns no star" {
 test "Previous leads back to a helped win in the open sea, which can still earn its star" {
   set_time_limit(240s)
   tab = open_puzzle(1)
-  tab.set_frame_rate(1)
   tab.click("Open sea")
   expect tab.is_visible("Open sea 1") and tab.is_disabled("Previous")
   tab.click("Keep")
@@ -132,7 +130,6 @@ fn title(tab: BrowserTab) -> Text { tab.texts(css(".brief h2"))[0] }
 test "whichever puzzles of the open sea are solved, each can be opened again with its own star" {
   set_time_limit(240s)
   tab = open_puzzle(1)
-  tab.set_frame_rate(1)
 
   // These are all the ways to have solved some of the first three. The even ones have stars.
   for ways in 1..8 {
@@ -153,20 +150,20 @@ test "whichever puzzles of the open sea are solved, each can be opened again wit
 
 test "Previous is only in the open sea, fits a window 320 wide, and stays under the finger" {
   set_time_limit(120s)
-  tab = playing.open_on(:small_phone, 10)
+  tab = open_puzzle(10, device: :small_phone)
   expect not tab.is_visible("Previous")
   tab.click("Open sea")
   place = tab.bounding_box("Previous")
   tab.store(:local, "logbook", `{"last_opened":1010}`)
   tab.visit("/")
   for number in [1000, 999] {
-    expect title(tab) == "Open sea {number}" and playing.stands_at(tab, "Previous", place)
+    expect title(tab) == "Open sea {number}" and stands_at(tab, "Previous", place)
     for neighbor in [css(".brief h2"), "Hint"] {
       expect not place.overlaps(tab.bounding_box(neighbor))
     }
 
     expect not tab.overflows_horizontally(css("html"))
       and not tab.overflows_horizontally(css(".brief"))
-    playing.press_spot(tab, :small_phone, playing.middle(place))
+    press_spot(tab, :small_phone, middle(place))
   }
 }

@@ -1,6 +1,6 @@
 import random
 import test_tabs { BrowserTab, css }
-import ../playing { ask_for_tip, buoys_shown, open_on, open_puzzle, readings, tip_words }
+import ../playing { ask_for_tip, buoys_shown, open_puzzle, readings, thumb_at, tip_words }
 
 with test_tabs
 
@@ -30,7 +30,7 @@ fn scrolled(tab: BrowserTab) -> F64 { -tab.bounding_box(css(".page")).y }
 
 test "a swipe from the middle of a slider just scrolls" {
   set_time_limit(120s)
-  tab = open_on(:phone, 8)
+  tab = open_puzzle(8, device: :phone)
   for control in ["Delay of A, more", "Undo"] { tab.click(control) }
   tab.scroll_by(css("#chart"), 0.0, 100.0)
   for slider in ["Delay of B", "Volume of B", "Rest of B"] {
@@ -47,7 +47,7 @@ test "a swipe from the middle of a slider just scrolls" {
 
 test "a sideways drag sets a slider as one step of Undo, and so does a tap" {
   set_time_limit(120s)
-  tab = open_on(:phone, 8)
+  tab = open_puzzle(8, device: :phone)
   trace_on(tab, "Delay of B", 0.05, [(170.0, 0.0)])
   expect readings(tab)[3] == "8.00 ms"
   tab.finger_up()
@@ -89,7 +89,7 @@ fn path_of(swipe: Swipe, across: F64, down: F64) -> List<(F64, F64)> {
 test "no swipe from a slider changes a buoy, a call, a tip, or what Undo takes back" {
   set_time_limit(240s)
   var rng = random.new(each(1, 2))
-  tab = open_on(:phone, 8)
+  tab = open_puzzle(8, device: :phone)
   tab.click("Delay of A, more")
   ask_for_tip(tab)
   for is_sung in [false, true] {
@@ -123,7 +123,7 @@ test "no swipe from a slider changes a buoy, a call, a tip, or what Undo takes b
 
 test "a touch that's cut short, or that stops a gliding page, sets nothing" {
   set_time_limit(120s)
-  tab = open_on(:phone, 8)
+  tab = open_puzzle(8, device: :phone)
   before = tuning(tab)
   for (slider, _) in sliders {
     show_sliders(tab)
@@ -141,7 +141,7 @@ test "a touch that's cut short, or that stops a gliding page, sets nothing" {
 test "a touch that doesn't scroll sets a slider to where it ends, as one step of Undo" {
   set_time_limit(240s)
   var rng = random.new(1)
-  tab = open_on(:phone, 8)
+  tab = open_puzzle(8, device: :phone)
   (first, thumbs) = (readings(tab), tuning(tab).1)
   paths: List<List<(F64, F64)>> = [
     [],
@@ -157,12 +157,13 @@ test "a touch that doesn't scroll sets a slider to where it ends, as one step of
       trace_on(tab, slider, share, path)
       tab.finger_up()
 
-      // The middle of the thumb, which is 16 wide, goes from 8 inside one end to 8 inside the
-      // other.
+      // The thumb is within half a step of the finger, give or take a pixel.
       width = tab.bounding_box(slider).width
       x = width * share + (path.last()?.0 else 0.0)
       set = tab.value(slider).to_int() else panic("a slider holds a number")
-      expect F64(set).is_near(F64(most) * (x - 8.0) / (width - 16.0), 0.5 + F64(most) / width)
+      thumb = thumb_at(tab, slider, set, most)
+      step = thumb_at(tab, slider, set + 1, most) - thumb
+      expect thumb.is_near(x, step * (0.5 + F64(most) / width))
       expect scrolled(tab) == start and readings(tab) != first
       tab.press("ctrl+z")
       expect readings(tab) == first and tuning(tab).1 == thumbs and tab.is_disabled("Undo")
@@ -172,7 +173,7 @@ test "a touch that doesn't scroll sets a slider to where it ends, as one step of
 
 test "a finger that wanders 10 pixels on a thumb changes nothing, and adds no step to Undo" {
   set_time_limit(120s)
-  tab = open_on(:phone, 8)
+  tab = open_puzzle(8, device: :phone)
   tab.type("Delay of B", "80")
   trace_on(tab, "Delay of B", 0.5, [(10.0, 0.0)])
   tab.finger_up()
