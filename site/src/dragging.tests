@@ -1,9 +1,8 @@
-import json
 import random
 import test_tabs { BrowserTab, css }
 import ./playing {
-  Device, ask_for_solution, middle, open_moored, open_puzzle, places, point, readings, spot_in,
-  touch_spot,
+  Device, ask_for_solution, middle, moored, open_moored, open_puzzle, places, point, readings,
+  spot_in, store_logbook, touch_spot,
 }
 import ./rules/choir { Buoy }
 import ./rules/sea { Point }
@@ -200,9 +199,9 @@ test "no buoy moves once the button is up, whatever interrupted its drag" {
     tab.point_at(front, x, y)
     tab.pointer_up()
     tab.press_in(back, "enter")
-    moored = tab.attribute("Buoy B", "transform")
+    place = tab.attribute("Buoy B", "transform")
     point(tab, 100.0, 230.0)
-    expect tab.attribute("Buoy B", "transform") == moored
+    expect tab.attribute("Buoy B", "transform") == place
   }
 }
 
@@ -254,7 +253,7 @@ test "in any huddle, a press takes the nearest buoy within reach, and the keys t
     var spots =
       List.filled_by(1 + rng.below(4), _ => (580 + 10 * rng.below(3), 240 + 10 * rng.below(3)))
     buoys = spots.map(((x, y)) => Buoy { at: Point.nearest(F64(x), F64(y)) })
-    tab.store(:local, "logbook", json.fill(`{"last_opened":8,"buoys":[[8,?]]}`, buoys))
+    store_logbook(tab, moored(8, buoys))
     (x, y) = (565 + 5 * rng.below(11), 225 + 5 * rng.below(11))
     squares = spots.map(spot => (spot.0 - x).pow(2) + (spot.1 - y).pow(2))
     least = squares.min() else panic("there's a buoy")

@@ -1,7 +1,7 @@
 import test_tabs { role }
 import ./playing {
-  ask_for_solution, buoys_shown, open_puzzle, open_solution, point, readings, says_helped,
-  sing_for_prize, thumb_at,
+  ask_for_solution, buoys_shown, miss_start_over, open_puzzle, open_solution, point, readings,
+  says_helped, sing_for_prize, thumb_at,
 }
 
 with test_tabs
@@ -134,7 +134,7 @@ test "a tab that has missed Start over can't step from a given value without its
   tab = open_puzzle(1, device: :laptop)
   for is_by_key in [false, true] {
     ask_for_solution(tab)
-    tab.store(:local, "logbook", `{"helped":[[1,false]]}`, is_heard: false)
+    miss_start_over(tab, 1)
     if is_by_key { tab.press_in("Delay of B", "left") } else { tab.click("Delay of B, less") }
     expect readings(tab)[2] == "2.00 ms" and says_helped(tab)
   }
@@ -147,7 +147,7 @@ test "a buoy that an unheard Start over took away brings its help back only if i
   ask_for_solution(tab)
   tab.hover("Buoy B")
   if is_held { tab.pointer_down() }
-  tab.store(:local, "logbook", `{"helped":[[2,false]]}`, is_heard: false)
+  miss_start_over(tab, 2)
   if is_held { point(tab, 140.0, 180.0) } else { tab.press_in("Buoy B", "right") }
   expect buoys_shown(tab) == ["translate(140 200) 0.00 ms 100%"] and says_helped(tab) == is_held
 }

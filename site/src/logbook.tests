@@ -1,7 +1,10 @@
 import random
 import test_tabs { css, role, wait }
-import ./playing { open_logbook, open_puzzle, open_solution, readings, says_helped, sing }
-import ./rules/choir
+import ./playing {
+  moored, open_logbook, open_moored, open_puzzle, open_saved_text, open_solution, readings,
+  says_helped, sing, store_logbook, trial_sets,
+}
+import ./rules/sea { Point }
 
 with test_tabs
 
@@ -30,10 +33,7 @@ test "a puzzle is marked as solved only once the right call has been sung" {
 }
 
 test "a saved win stays, though its buoys would now wake a sleeper" {
-  tab = open_logbook(
-    `{"last_opened":5,"solved":[5],"buoys":`
-      + `[[5,[{"at":{"x":169,"y":143},"delay":0,"volume":100,"rests":0}]]]}`
-  )
+  tab = open_logbook(Logbook { ..moored(5, [Buoy { at: Point(169, 143) }]), solved: [5] })
   expect tab.texts(css(".solved")) == ["5"]
   expect tab.attribute("Buoy A", "transform") == "translate(169 143)"
   expect tab.texts(css(".verdict")) == ["will answer", "will wake"]
@@ -41,16 +41,14 @@ test "a saved win stays, though its buoys would now wake a sleeper" {
 }
 
 test "a logbook that makes no sense is ignored" {
-  tab = open_puzzle(1)
   wrong_shape = `{"buoys":{"1":[{"at":{"x":590,"y":110},"delay":0,"volume":9,"rests":0}]}}`
-  tab.store(:local, "logbook", each(wrong_shape, `{"last_opened":-4}`, "whale"))
-  tab.reload()
+  tab = open_saved_text(each(wrong_shape, `{"last_opened":-4}`, "whale"))
   expect readings(tab) == ["0.00 ms", "100%", "0.80 ms", "100%"]
 }
 
 test "a delay that's over the most costs only its own puzzle's buoys, even after the next save" {
   set_time_limit(120s)
-  tab = open_logbook(
+  tab = open_saved_text(
     `{"last_opened":1,"solved":[1,2,3],"buoys":[`
       + `[1,[{"at":{"x":130,"y":180},"delay":0,"volume":9,"rests":0}]],`
       + `[2,[{"at":{"x":140,"y":200},"delay":161,"volume":100,"rests":0}]]]}`
@@ -70,7 +68,7 @@ test "a delay that's over the most costs only its own puzzle's buoys, even after
 }
 
 test "an unreadable win is dropped alone, and puzzle 1 opens in place of an unreadable one" {
-  tab = open_logbook(`{"last_opened":"x","solved":[1,"two",3],"buoys":[]}`)
+  tab = open_saved_text(`{"last_opened":"x","solved":[1,"two",3],"buoys":[]}`)
   expect tab.texts(css("[aria-current]")) == ["1"] and tab.texts(css(".solved")) == ["1", "3"]
 
   tab.store(:local, "logbook", "whale")
@@ -80,13 +78,8 @@ test "an unreadable win is dropped alone, and puzzle 1 opens in place of an unre
 
 test "saved buoys come back only if the puzzle allows them" {
   set_time_limit(120s)
-  (x, rests, count, is_allowed) =
-    each((130, 0, 2, true), (590, 0, 2, false), (130, 1, 2, false), (130, 0, 3, false))
-  buoy = `{"at":{"x":` + "{x}" + `,"y":180},"delay":0,"volume":9,"rests":` + "{rests}" + `}`
-  buoys = List.filled(count, buoy).join(",")
-  tab = open_puzzle(1)
-  tab.store(:local, "logbook", `{"buoys":[[1,[` + buoys + `]]]}`)
-  tab.reload()
+  (buoys, is_allowed) = trial_sets[each(0..trial_sets.size)]
+  tab = open_moored(1, buoys)
   expect readings(tab)[1] == if is_allowed { "9%" } else { "100%" }
 }
 
@@ -122,7 +115,7 @@ test "two tabs that sing at the same time both keep their buoys and their wins" 
 test "a tab that has missed another's win doesn't erase it" {
   tab = open_solution(1)
   tab.click("Sing the call")
-  tab.store(:local, "logbook", `{"solved":[4]}`, is_heard: false)
+  store_logbook(tab, Logbook { solved: [4] }, is_heard: false)
   wait(2300ms)
   tab.reload()
   expect tab.texts(css(".solved")) == ["1", "4"]
@@ -207,7 +200,7 @@ test "a call isn't judged by buoys that another tab changed while it was sung" {
 }
 
 test "a saved buoy whose settings are missing gets their defaults, and isn't helped for that" {
-  tab = open_logbook(
+  tab = open_saved_text(
     `{"buoys":[[1,[{"at":{"x":130,"y":152},"delay":0,"volume":70,"rests":0},`
       + `{"at":{"x":130,"y":208}}]]],"helped":[[1,false]]}`
   )

@@ -2,6 +2,8 @@
 import json
 import test_tabs { BoundingBox, BrowserTab, css, open_blank_tab, wait }
 import ./rules/choir { Buoy }
+import ./rules/records { Logbook }
+import ./rules/sea { Point }
 import ./speaker { Speaker }
 
 // A desktop or a laptop has a mouse, and the others have touch screens.
@@ -82,20 +84,50 @@ pub fn tip_words(tab: BrowserTab) -> List<Text> { tab.texts(css("#tip p")) }
 
 pub fn says_helped(tab: BrowserTab) -> Bool { tab.has_text(css("#helped"), "You've had help") }
 
-pub fn open_logbook(text: Str, frame_rate: Int = 2) -> BrowserTab {
+// The page hears this as another tab's save, unless it's told to miss it.
+pub fn store_logbook(tab: BrowserTab, book: Logbook, is_heard: Bool = true) {
+  tab.store(:local, "logbook", json.encode(book), is_heard: is_heard)
+}
+
+// Another tab starts the puzzle over, and this one isn't told.
+pub fn miss_start_over(tab: BrowserTab, number: Int) {
+  store_logbook(tab, Logbook { helped: just(number, false) }, is_heard: false)
+}
+
+// A part of a logbook that has just one puzzle's entry.
+pub fn just<T>(number: Int, take entry: T) -> Map<Int, T> { Map.of_pairs([(number, entry)]) }
+
+// The logbook of a visit that left these buoys in a puzzle.
+pub fn moored(number: Int, buoys: List<Buoy>) -> Logbook {
+  Logbook { last_opened: number, buoys: just(number, buoys) }
+}
+
+pub fn open_moored(number: Int, buoys: List<Buoy>, frame_rate: Int = 2) -> BrowserTab {
+  open_logbook(moored(number, buoys), frame_rate: frame_rate)
+}
+
+pub fn open_logbook(book: Logbook, frame_rate: Int = 2) -> BrowserTab {
+  open_saved_text(json.encode(book), frame_rate: frame_rate)
+}
+
+// For a logbook that's damaged, or that an older page wrote.
+pub fn open_saved_text(text: Str, frame_rate: Int = 2) -> BrowserTab {
   tab = open_puzzle(1, frame_rate: frame_rate)
   tab.store(:local, "logbook", text)
   tab.reload()
   tab
 }
 
-// Opens a puzzle with the buoys that an earlier visit left there.
-pub fn open_moored(number: Int, buoys: List<Buoy>, frame_rate: Int = 2) -> BrowserTab {
-  open_logbook(
-    json.fill(`{"last_opened":?,"buoys":[[?,?]]}`, number, number, buoys),
-    frame_rate: frame_rate,
-  )
-}
+const quiet_buoy = Buoy { at: Point(130, 180), volume: 9 }
+
+// Sets of buoys, and whether puzzle 1 allows each. The last three are off its sandbank, resting
+// and too many.
+pub const trial_sets: List<(List<Buoy>, Bool)> = [
+  ([quiet_buoy, quiet_buoy], true),
+  (List.filled(2, Buoy { ..quiet_buoy, at: Point(590, 180) }), false),
+  (List.filled(2, Buoy { ..quiet_buoy, rests: 1 }), false),
+  (List.filled(3, quiet_buoy), false),
+]
 
 pub fn outcome(tab: BrowserTab) -> Text { tab.texts(css("#outcome"))[0] }
 

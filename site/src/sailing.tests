@@ -1,11 +1,14 @@
 import test_tabs { css, wait }
-import ./playing { ask_for_solution, buoys_shown, open_logbook, open_puzzle, says_helped, sing }
+import ./playing {
+  ask_for_solution, buoys_shown, open_logbook, open_puzzle, says_helped, sing, store_logbook,
+}
+import ./rules/records { Logbook }
 
 with test_tabs
 
 test "the open sea has a new puzzle at each press, and passes over solved ones" {
   tab = open_puzzle(1)
-  tab.store(:local, "logbook", `{"solved":[12]}`)
+  store_logbook(tab, Logbook { solved: [12] })
   tab.click("Open sea")
   expect tab.is_visible("Open sea 1") and tab.count(css(".whale")) == 3
   tab.click("Open sea")
@@ -15,7 +18,7 @@ test "the open sea has a new puzzle at each press, and passes over solved ones" 
 
 test "Next opens the open sea's next puzzle though it's solved, and Open sea passes over it" {
   set_time_limit(120s)
-  tab = open_logbook(`{"solved":[12]}`)
+  tab = open_logbook(Logbook { solved: [12] })
   tab.click("Open sea")
   ask_for_solution(tab)
   _ = sing(tab)

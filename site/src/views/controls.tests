@@ -1,10 +1,11 @@
 import random
 import test_tabs { BrowserTab, css, role, wait }
 import ../playing {
-  Device, SilentSpeaker, ask_for_solution, ask_for_tip, buoys_shown, middle, open_logbook,
+  Device, SilentSpeaker, ask_for_solution, ask_for_tip, buoys_shown, just, middle, open_logbook,
   open_puzzle, point, press_spot, readings, says_helped, sing, sing_for_prize, stands_at, starred,
-  tip_words, touch_spot,
+  tip_words, touch_spot, trial_sets,
 }
+import ../rules/records { Kept, Logbook }
 import ../speaker { Speaker }
 
 with test_tabs, Speaker = SilentSpeaker {}
@@ -142,16 +143,9 @@ test "a damaged kept set counts as nothing kept, and costs neither the win nor t
 
 test "a kept set comes back only if it has buoys, and its puzzle allows them" {
   set_time_limit(120s)
-  (x, rests, count, is_allowed) = each(
-    (130, 0, 2, true),
-    (590, 0, 2, false),
-    (130, 1, 2, false),
-    (130, 0, 3, false),
-    (130, 0, 0, false),
-  )
-  buoy = `{"at":{"x":` + "{x}" + `,"y":180},"delay":0,"volume":9,"rests":` + "{rests}" + `}`
-  buoys = List.filled(count, buoy).join(",")
-  tab = open_logbook(`{"kept":[[1,{"buoys":[` + buoys + `],"is_helped":false}]]}`)
+  sets = trial_sets + [(List<Buoy>(), false)]
+  (buoys, is_allowed) = sets[each(0..=trial_sets.size)]
+  tab = open_logbook(Logbook { kept: just(1, Kept { buoys, is_helped: false }) })
   expect tab.is_disabled("Bring back") == not is_allowed
 }
 

@@ -1,11 +1,12 @@
-import json
 import test_tabs { BrowserTab, css, wait }
 import ../playing {
-  ask_for_solution, buoys_shown, middle, open_logbook, open_puzzle, open_solution, point,
-  press_spot, readings, says_helped, sing_for_prize, stands_at, starred,
+  ask_for_solution, buoys_shown, just, middle, miss_start_over, moored, open_logbook, open_puzzle,
+  open_saved_text, open_solution, point, press_spot, readings, says_helped, sing_for_prize,
+  stands_at, starred, store_logbook,
 }
 import ../rules/choir { letter }
 import ../rules/open_sea
+import ../rules/records { Logbook }
 
 with test_tabs
 
@@ -39,7 +40,7 @@ test "a solution that's undone before Start over can't be redone for a star" {
 
 test "old wins have no stars, and old buoys count as helped" {
   set_time_limit(120s)
-  tab = open_logbook(
+  tab = open_saved_text(
     `{"last_opened":1,"solved":[1,2],"buoys":[[1,[`
       + `{"at":{"x":130,"y":152},"delay":0,"volume":100,"rests":0},`
       + `{"at":{"x":130,"y":208},"delay":41,"volume":100,"rests":0}]]]}`
@@ -53,12 +54,8 @@ test "old wins have no stars, and old buoys count as helped" {
 
 test "Open sea has a star only while the puzzle that earned it is open" {
   set_time_limit(120s)
-  tab = open_logbook(
-    json.fill(
-      `{"last_opened":11,"buoys":[[11,?]],"helped":[[11,false]]}`,
-      open_sea.numbered(1).solution,
-    )
-  )
+  book = moored(11, open_sea.numbered(1).solution)
+  tab = open_logbook(Logbook { ..book, helped: just(11, false) })
   expect sing_for_prize(tab) == "That earns a star!" and starred(tab) == ["Open sea"]
   tab.click("Open sea, star earned")
   expect tab.is_visible("Open sea 2") and starred(tab) == []
@@ -68,7 +65,12 @@ test "a shown solution earns no star, though the logbook forgets the help while 
   set_time_limit(120s)
   tab = open_solution(1)
   tab.click("Sing the call")
-  tab.store(:local, "logbook", each("whale", `{"helped":[[1,false]]}`), is_heard: false)
+  if each(true, false) {
+    tab.store(:local, "logbook", "whale", is_heard: false)
+  } else {
+    miss_start_over(tab, 1)
+  }
+
   wait(2300ms)
   expect tab.texts(css(".solved")) == ["1"] and starred(tab) == []
 }
@@ -135,8 +137,7 @@ test "whichever puzzles of the open sea are solved, each can be opened again wit
   for ways in 1..8 {
     solved = [1, 2, 3].filter(number => ways / 2.pow(number - 1) % 2 == 1)
     wins = solved.map(number => number + 10)
-    book = json.fill(`{"solved":?,"starred":?}`, wins, wins.filter(it => it % 2 == 0))
-    tab.store(:local, "logbook", book)
+    store_logbook(tab, Logbook { solved: wins, starred: wins.filter(it => it % 2 == 0) })
     tab.reload()
     while title(tab) != "Open sea 4" { tab.click(css(".open-sea")) }
     for number in reverse 1..=3 {
@@ -154,7 +155,7 @@ test "Previous is only in the open sea, fits a window 320 wide, and stays under 
   expect not tab.is_visible("Previous")
   tab.click("Open sea")
   place = tab.bounding_box("Previous")
-  tab.store(:local, "logbook", `{"last_opened":1010}`)
+  store_logbook(tab, Logbook { last_opened: 1010 })
   tab.visit("/")
   for number in [1000, 999] {
     expect title(tab) == "Open sea {number}" and stands_at(tab, "Previous", place)
