@@ -1,7 +1,5 @@
 import test_tabs { css, open_tab, role, wait }
-import ./playing { open_moored, open_puzzle, open_solution, readings, sing }
-import ./rules/choir { Buoy }
-import ./rules/sea { Point }
+import ./playing { open_puzzle, open_solution, readings, sing }
 
 with test_tabs
 
@@ -101,55 +99,6 @@ test "every stop of the Tab key can be seen, in both directions and in each layo
       if tab.is_focused(last) { break }
     }
   }
-}
-
-test "Bram wakes when he hears over half of what Cleo needs" {
-  tab = open_moored(8, [
-    Buoy { at: Point(630, 252), delay: 59 },
-    Buoy { at: Point(637, 290), delay: 53 },
-    Buoy { at: Point(668, 266), rests: 2 },
-    Buoy { at: Point(609, 285), delay: 54, rests: 2 },
-  ])
-  expect tab.texts(css(".figures")) == ["Faintest note 81, needs 60", "Hears 35, wakes over 20"]
-  expect sing(tab) == "Cleo answers! Bram wakes up." and tab.count(css(".solved")) == 0
-
-  tab.type("Delay of A", "61")
-  for buoy in ["A", "B", "C", "D"] { tab.type("Volume of {buoy}", "78") }
-  expect tab.texts(css(".figures")) == ["Faintest note 63, needs 60", "Hears 17, wakes over 20"]
-  expect sing(tab) == "Cleo answers! Nobody wakes." and tab.texts(css(".solved")) == ["8"]
-}
-
-test "Tuck wakes at 24, and sleeps on at 18" {
-  tab = open_moored(4, [
-    Buoy { at: Point(588, 43), delay: 18 },
-    Buoy { at: Point(609, 72), volume: 99 },
-  ])
-  expect tab.texts(css(".figures"))[1] == "Hears 24, wakes over 21"
-  expect sing(tab) == "Juno answers! Tuck wakes up." and tab.count(css(".solved")) == 0
-
-  tab.type("Delay of A", "19")
-  expect tab.texts(css(".figures"))[1] == "Hears 18, wakes over 21"
-  expect sing(tab) == "Juno answers! Nobody wakes." and tab.texts(css(".solved")) == ["4"]
-}
-
-test "Fergus wakes at 22, and sleeps on at 21" {
-  tab = open_moored(5, [Buoy { at: Point(169, 143) }])
-  expect tab.texts(css(".figures"))[1] == "Hears 22, wakes over 21"
-  expect sing(tab) == "Isla answers! Fergus wakes up." and tab.count(css(".solved")) == 0
-
-  tab.type("Volume of A", "97")
-  expect tab.texts(css(".figures")) == ["Faintest note 68, needs 64", "Hears 21, wakes over 21"]
-  expect sing(tab) == "Isla answers! Nobody wakes." and tab.texts(css(".solved")) == ["5"]
-}
-
-test "Nod sleeps on at 30" {
-  tab = open_moored(7, [
-    Buoy { at: Point(213, 125), delay: 97 },
-    Buoy { at: Point(143, 53), delay: 22, volume: 68 },
-    Buoy { at: Point(119, 128), volume: 82 },
-  ])
-  expect tab.texts(css(".figures"))[1] == "Hears 30, wakes over 31"
-  expect sing(tab) == "Sol answers! Nobody wakes." and tab.texts(css(".solved")) == ["7"]
 }
 
 test "puzzle 1 goes just as README.md shows" {

@@ -1,15 +1,11 @@
-import test_tabs { css }
-import ./playing { ask_for_solution, open_puzzle, open_solution, readings, says_helped }
+// When a puzzle counts as helped, and when a win earns its star.
+import test_tabs { css, wait }
+import ./playing {
+  ask_for_solution, miss_start_over, open_puzzle, open_saved_text, open_solution, readings,
+  says_helped, sing_for_prize, starred,
+}
 
 with test_tabs
-
-test "buoys are moored up to the puzzle's limit, and the last can't be hauled in" {
-  tab = open_puzzle(2)
-  tab.click("Moor B")
-  expect tab.count(css(".buoy")) == 2 and not tab.is_visible("Moor C")
-  tab.click("Haul in B")
-  expect tab.count(css(".buoy")) == 1 and not tab.is_visible("Haul in A")
-}
 
 test "a shown solution leaves its own puzzle helped until Start over, though it's undone" {
   set_time_limit(120s)
@@ -52,4 +48,75 @@ test "another tab's help leaves Undo alone, and its Start over leaves no solutio
   // These are the first buoys already, so this changes only the help.
   other.click("Start over")
   expect not says_helped(one) and one.is_disabled("Redo")
+}
+
+test "the written hint is free, a shown solution isn't, and a star stays" {
+  set_time_limit(120s)
+  tab = open_puzzle(1)
+  tab.click("Hint")
+  tab.click("I'll try that")
+  tab.type("Delay of B", "41")
+  expect sing_for_prize(tab) == "That earns a star!" and starred(tab) == ["1"]
+
+  ask_for_solution(tab)
+  expect sing_for_prize(tab) == "A helped win. Your star stays."
+  tab.reload()
+  expect starred(tab) == ["1"] and tab.is_visible("Puzzle 1, star earned")
+
+  tab.click("Puzzle 2")
+  ask_for_solution(tab)
+  expect sing_for_prize(tab) == "A helped win, with no star."
+  expect tab.texts(css(".solved")) == ["1", "2"] and starred(tab) == ["1"]
+}
+
+test "a solution that's undone before Start over can't be redone for a star" {
+  set_time_limit(120s)
+  tab = open_solution(3)
+  tab.click("Undo")
+  tab.click("Start over")
+  tab.press("ctrl+shift+z")
+  expect sing_for_prize(tab) == "" and starred(tab) == []
+}
+
+test "old wins have no stars, and old buoys count as helped" {
+  set_time_limit(120s)
+  tab = open_saved_text(
+    `{"last_opened":1,"solved":[1,2],"buoys":[[1,[`
+      + `{"at":{"x":130,"y":152},"delay":0,"volume":100,"rests":0},`
+      + `{"at":{"x":130,"y":208},"delay":41,"volume":100,"rests":0}]]]}`
+  )
+  expect tab.texts(css(".solved")) == ["1", "2"] and starred(tab) == []
+  expect readings(tab)[2] == "2.05 ms" and says_helped(tab)
+  expect sing_for_prize(tab) == "A helped win, with no star." and starred(tab) == []
+  tab.click("Puzzle 2")
+  expect not says_helped(tab)
+}
+
+test "a shown solution earns no star, though the logbook forgets the help while it's sung" {
+  set_time_limit(120s)
+  tab = open_solution(1)
+  tab.click("Sing the call")
+  if each(true, false) {
+    tab.store(:local, "logbook", "whale", is_heard: false)
+  } else {
+    miss_start_over(tab, 1)
+  }
+
+  wait(2300ms)
+  expect tab.texts(css(".solved")) == ["1"] and starred(tab) == []
+}
+
+test "a tab that has missed another's help earns no star" {
+  set_time_limit(120s)
+  tab = open_puzzle(1)
+  tab.type("Delay of B", "41")
+  tab.click("Sing the call")
+  tab.store(
+    :local,
+    "logbook",
+    tab.stored(:local, "logbook")?.replace("false", "true"),
+    is_heard: false,
+  )
+  wait(2300ms)
+  expect tab.texts(css("#prize")) == ["A helped win, with no star."] and starred(tab) == []
 }

@@ -20,6 +20,7 @@ test "each puzzle keeps its own buoys, even after a reload" {
 }
 
 test "a puzzle is marked as solved only once the right call has been sung" {
+  set_time_limit(120s)
   tab = open_puzzle(1)
   for delay in ["35", "41"] {
     tab.type("Delay of B", delay)

@@ -82,6 +82,10 @@ pub fn ask_for_tip(tab: BrowserTab) {
 
 pub fn tip_words(tab: BrowserTab) -> List<Text> { tab.texts(css("#tip p")) }
 
+pub fn says_kept(tab: BrowserTab) -> Bool {
+  tab.texts(css("#kept[role=status]")) == ["These buoys are kept."]
+}
+
 pub fn says_helped(tab: BrowserTab) -> Bool { tab.has_text(css("#helped"), "You've had help") }
 
 // The page hears this as another tab's save, unless it's told to miss it.

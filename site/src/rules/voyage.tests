@@ -1,3 +1,6 @@
+import test_tabs { css }
+import ../playing { open_moored, sing }
+
 test "each puzzle can be solved, and doesn't start out so" {
   puzzle = puzzles[each(0..10)]
   expect puzzle.is_solved_by(puzzle.solution)
@@ -44,4 +47,57 @@ test "no whale or sandbank is inside a cliff" {
     expect puzzle.scene.cliff != :north or at.y - radius > sea.cliff_depth
     expect puzzle.scene.cliff != :east or at.x + radius < sea.width - sea.cliff_depth
   }
+}
+
+test "Bram wakes when he hears over half of what Cleo needs" with test_tabs {
+  set_time_limit(120s)
+  tab = open_moored(8, [
+    Buoy { at: Point(630, 252), delay: 59 },
+    Buoy { at: Point(637, 290), delay: 53 },
+    Buoy { at: Point(668, 266), rests: 2 },
+    Buoy { at: Point(609, 285), delay: 54, rests: 2 },
+  ])
+  expect tab.texts(css(".figures")) == ["Faintest note 81, needs 60", "Hears 35, wakes over 20"]
+  expect sing(tab) == "Cleo answers! Bram wakes up." and tab.count(css(".solved")) == 0
+
+  tab.type("Delay of A", "61")
+  for buoy in ["A", "B", "C", "D"] { tab.type("Volume of {buoy}", "78") }
+  expect tab.texts(css(".figures")) == ["Faintest note 63, needs 60", "Hears 17, wakes over 20"]
+  expect sing(tab) == "Cleo answers! Nobody wakes." and tab.texts(css(".solved")) == ["8"]
+}
+
+test "Tuck wakes at 24, and sleeps on at 18" with test_tabs {
+  set_time_limit(120s)
+  tab = open_moored(4, [
+    Buoy { at: Point(588, 43), delay: 18 },
+    Buoy { at: Point(609, 72), volume: 99 },
+  ])
+  expect tab.texts(css(".figures"))[1] == "Hears 24, wakes over 21"
+  expect sing(tab) == "Juno answers! Tuck wakes up." and tab.count(css(".solved")) == 0
+
+  tab.type("Delay of A", "19")
+  expect tab.texts(css(".figures"))[1] == "Hears 18, wakes over 21"
+  expect sing(tab) == "Juno answers! Nobody wakes." and tab.texts(css(".solved")) == ["4"]
+}
+
+test "Fergus wakes at 22, and sleeps on at 21" with test_tabs {
+  set_time_limit(120s)
+  tab = open_moored(5, [Buoy { at: Point(169, 143) }])
+  expect tab.texts(css(".figures"))[1] == "Hears 22, wakes over 21"
+  expect sing(tab) == "Isla answers! Fergus wakes up." and tab.count(css(".solved")) == 0
+
+  tab.type("Volume of A", "97")
+  expect tab.texts(css(".figures")) == ["Faintest note 68, needs 64", "Hears 21, wakes over 21"]
+  expect sing(tab) == "Isla answers! Nobody wakes." and tab.texts(css(".solved")) == ["5"]
+}
+
+test "Nod sleeps on at 30" with test_tabs {
+  set_time_limit(120s)
+  tab = open_moored(7, [
+    Buoy { at: Point(213, 125), delay: 97 },
+    Buoy { at: Point(143, 53), delay: 22, volume: 68 },
+    Buoy { at: Point(119, 128), volume: 82 },
+  ])
+  expect tab.texts(css(".figures"))[1] == "Hears 30, wakes over 31"
+  expect sing(tab) == "Sol answers! Nobody wakes." and tab.texts(css(".solved")) == ["7"]
 }

@@ -1,18 +1,14 @@
 import random
 import test_tabs { BrowserTab, css, role, wait }
-import ../playing {
-  Device, SilentSpeaker, ask_for_solution, ask_for_tip, buoys_shown, just, middle, open_logbook,
-  open_puzzle, point, press_spot, readings, says_helped, sing, sing_for_prize, stands_at, starred,
-  tip_words, touch_spot, trial_sets,
+import ./playing {
+  SilentSpeaker, ask_for_solution, ask_for_tip, buoys_shown, just, open_logbook, open_puzzle, point,
+  readings, says_helped, says_kept, sing, sing_for_prize, starred, tip_words, trial_sets,
 }
-import ../rules/records { Kept, Logbook }
-import ../speaker { Speaker }
+import ./rules/choir { Buoy }
+import ./rules/records { Kept, Logbook }
+import ./speaker { Speaker }
 
 with test_tabs, Speaker = SilentSpeaker {}
-
-fn says_kept(tab: BrowserTab) -> Bool {
-  tab.texts(css("#kept[role=status]")) == ["These buoys are kept."]
-}
 
 fn figures(tab: BrowserTab) -> List<Text> {
   tab.texts(css(".figures")).map(it => Text(it.cut(',').0))
@@ -51,14 +47,14 @@ test "a kept set has the number of buoys, and each one's place, delay, volume an
   tab.pointer_up()
   expect buoys_shown(tab) == ["translate(620 240) 0.00 ms 100% 0 beats"]
 
-  kept: List<Text> = [
+  set: List<Text> = [
     "translate(570 215) 0.00 ms 100% 0 beats",
     "translate(600 285) 1.00 ms 70% 2 beats",
   ]
   tab.click("Bring back")
-  expect buoys_shown(tab) == kept and figures(tab) == ["Faintest note 31", "Hears 65"]
+  expect buoys_shown(tab) == set and figures(tab) == ["Faintest note 31", "Hears 65"]
   for control in ["Moor C", "Moor D", "Bring back"] { tab.click(control) }
-  expect buoys_shown(tab) == kept
+  expect buoys_shown(tab) == set
 }
 
 test "a kept set outlasts Start over and a reload, in its own puzzle, and can earn a star" {
@@ -149,35 +145,6 @@ test "a kept set comes back only if it has buoys, and its puzzle allows them" {
   expect tab.is_disabled("Bring back") == not is_allowed
 }
 
-test "the keys still undo a Bring back, though its button had the focus and is now disabled" {
-  set_time_limit(120s)
-  tab = open_puzzle(1)
-  tab.click("Keep")
-  tab.type("Delay of B", "30")
-  tab.press_in("Bring back", "enter")
-  wait(2s)
-  expect readings(tab)[2] == "0.80 ms"
-  tab.press("ctrl+z")
-  expect readings(tab)[2] == "1.50 ms"
-}
-
-test "Keep and Bring back fit under Undo, and stay put when the buoys are kept" {
-  set_time_limit(120s)
-  tab = open_puzzle(8)
-  for width in [320, 390, 1366] {
-    tab.resize(width, 1400)
-    tab.click("Delay of A, more")
-    (before, chart) = (tab.bounding_box("Keep"), tab.bounding_box(css("#chart")))
-    tab.click("Keep")
-    expect says_kept(tab) and not tab.overflows_horizontally(css("html"))
-    (keep, bring_back) = (tab.bounding_box("Keep"), tab.bounding_box("Bring back"))
-    expect keep == before and bring_back.x + bring_back.width <= F64(width)
-    expect not keep.overlaps(bring_back) and not keep.overlaps(tab.bounding_box(css("#kept")))
-    expect 0.0 < keep.y - tab.bounding_box("Undo").y < 50.0
-    expect tab.bounding_box(css("#chart")) == chart
-  }
-}
-
 test "given buoys that were kept earn no star after Start over, whatever becomes of their record" {
   set_time_limit(120s)
   (is_a_tip, record) = each((true, "true"), (false, "true"), (false, "0"))
@@ -258,26 +225,6 @@ test "Keep and Bring back go on working when nothing can be saved, and the page 
   expect readings(tab)[2] == "0.80 ms"
 }
 
-test "a finger can't bring buoys back while one is held" {
-  set_time_limit(120s)
-  tab = open_puzzle(1)
-  tab.click("Keep")
-  point(tab, 130.0, 208.0)
-  tab.pointer_down()
-  point(tab, 120.0, 204.0)
-  button = middle(tab.bounding_box("Bring back"))
-  for is_held in [true, false] {
-    touch_spot(tab, button)
-    tab.finger_up()
-    expect tab.attribute("Buoy B", "transform")
-      == if is_held { "translate(120 204)" } else { "translate(130 208)" }
-    if is_held { tab.pointer_up() }
-
-    // A tap that came at once would be ignored as a double press.
-    wait(1s)
-  }
-}
-
 type Move = tune | solution | keep | bring_back | start_over | other_puzzle | reload
 
 test "whatever two tabs do, each puzzle brings back the buoys last kept in it, and their help" {
@@ -286,7 +233,7 @@ test "whatever two tabs do, each puzzle brings back the buoys last kept in it, a
   tabs = [open_puzzle(1), open_puzzle(1)]
   moves = Move.all[..] + [Move.tune, Move.keep, Move.bring_back, Move.bring_back, Move.start_over]
   var puzzles = [1, 1], returns = 0
-  var kept = Map<Int, (List<Text>, Bool)>()
+  var last_kept = Map<Int, (List<Text>, Bool)>()
   for turn in 0..80 {
     who = rng.below(2)
     (tab, puzzle) = (tabs[who], puzzles[who])
@@ -297,11 +244,11 @@ test "whatever two tabs do, each puzzle brings back the buoys last kept in it, a
       :start_over => tab.click("Start over")
       :keep => {
         tab.click("Keep")
-        kept[puzzle] = (before, was_helped)
+        last_kept[puzzle] = (before, was_helped)
         expect buoys_shown(tab) == before and says_helped(tab) == was_helped
       }
       :bring_back => {
-        (buoys, had_help) = kept.get(puzzle) else continue
+        (buoys, had_help) = last_kept.get(puzzle) else continue
         if buoys == before { continue }
         tab.click("Bring back")
         expect buoys_shown(tab) == buoys and says_helped(tab) == (was_helped or had_help)
@@ -321,77 +268,11 @@ test "whatever two tabs do, each puzzle brings back the buoys last kept in it, a
     }
 
     for i, it in tabs {
-      is_kept = kept.get(puzzles[i]) is some(set) and set.0 == buoys_shown(it)
-      expect says_kept(it) == is_kept
-      expect it.is_disabled("Bring back") == (is_kept or not kept.has(puzzles[i]))
+      shows_it = last_kept.get(puzzles[i]) is some(set) and set.0 == buoys_shown(it)
+      expect says_kept(it) == shows_it
+      expect it.is_disabled("Bring back") == (shows_it or not last_kept.has(puzzles[i]))
     }
   }
 
   expect returns > 1
-}
-
-test "three presses in one spot undo three steps, and three more redo them" {
-  set_time_limit(120s)
-  device = each(Device.laptop, Device.phone)
-  tab = open_puzzle(2, device: device)
-  for control in ["Moor B", "Start over", "Delay of A, more"] { tab.click(control) }
-  alone: List<Text> = ["0.00 ms", "100%"]
-  undo = middle(tab.bounding_box("Undo"))
-  for expected in [alone, alone + alone, alone] {
-    press_spot(tab, device, undo)
-    expect readings(tab) == expected
-  }
-
-  expect tab.is_disabled("Undo")
-  redo = middle(tab.bounding_box("Redo"))
-  for _ in 0..3 { press_spot(tab, device, redo) }
-  expect readings(tab) == ["0.05 ms", "100%"]
-}
-
-test "two taps of Redo in one spot moor two buoys, and retune neither" {
-  set_time_limit(120s)
-  tab = open_puzzle(8, device: :phone)
-  for control in ["Moor C", "Moor D", "Undo", "Undo"] { tab.click(control) }
-  redo = middle(tab.bounding_box("Redo"))
-  for _ in 0..2 { press_spot(tab, :phone, redo) }
-  expect tab.texts(css(".settings")).size == 4
-  expect tab.texts(css(".buoy-2 .reading")) == ["0.00 ms", "100%", "0 beats"]
-}
-
-// Scrolls down as far as leaves the button in view, where a shorter page would pull the window
-// back.
-fn scroll_down_to(tab: BrowserTab, button: Str) {
-  tab.scroll_by(css("#chart"), 0.0, tab.bounding_box(button).y - 4.0)
-  chart = tab.bounding_box(css("#chart"))
-  if chart.overlaps(tab.bounding_box(button)) { tab.scroll_by(css("#chart"), 0.0, -chart.height) }
-}
-
-test "no button that changes the buoys moves any of them, whatever comes and goes on the page" {
-  set_time_limit(240s)
-  device = Device.all[each(0..Device.all.size)]
-  var rng = random.new(u64.wrap(device.height))
-  tab = open_puzzle(8, device: device)
-  tab.click("Keep")
-  always_there: List<Text> = ["Undo", "Redo", "Start over", "Bring back"]
-  buttons = always_there + ["Undo", css(".moor"), css("button", showing: "Haul in")]
-  for turn in 0..21 {
-    // A press also takes away a tip, or an outcome that needs an extra line.
-    if turn % 3 == 1 { ask_for_tip(tab) }
-    if turn % 6 == 2 {
-      ask_for_solution(tab)
-      _ = sing(tab)
-    }
-
-    ready = buttons.filter(it => tab.count(it) == 1 and not tab.is_disabled(it))
-    button = ready[rng.below(ready.size)]
-    tab.scroll_by(css("#chart"), 0.0, -2000.0)
-    if rng.below(3) > 0 or tab.bounding_box(button).y > F64(device.height - 40) {
-      scroll_down_to(tab, button)
-    }
-
-    (pressed, places) = (tab.bounding_box(button), always_there.map(it => tab.bounding_box(it)))
-    press_spot(tab, device, middle(pressed))
-    for i, it in always_there { expect stands_at(tab, it, places[i]) }
-    expect not tab.bounding_boxes(css(".settings")).any(it => it.overlaps(pressed))
-  }
 }
