@@ -48,6 +48,7 @@ fn is_worth_playing(drawn: Puzzle) -> Bool {
 
 fn draw(edit rng: Rng, title: Str) -> Puzzle {
   claim every i, whale in result.scene.whales { (whale.role is :waiting(_)) == (i == 0) }
+  claim result.leaves_no_buoy_spare()
 
   singers = draw_choir(edit rng)
   cliff: Cliff? = if rng.below(3) == 0 { :north } else { none }
@@ -73,6 +74,8 @@ fn draw(edit rng: Rng, title: Str) -> Puzzle {
 }
 
 fn draw_choir(edit rng: Rng) -> Choir {
+  claim result.buoys.size == result.limits.buoys
+
   x = if rng.below(2) == 0 { 110 } else { 610 }
   bank = Bank { center: Point(x, 120 + rng.below(130)), radius: 80 }
   limits = Limits { bank, buoys: 2 + rng.below(2) }
