@@ -35,7 +35,9 @@ test "a swipe from the middle of a slider just scrolls" {
   tab.scroll_by(css("#chart"), 0.0, 100.0)
   for slider in ["Delay of B", "Volume of B", "Rest of B"] {
     before = scrolled(tab)
-    trace_on(tab, slider, 0.5, [(0.0, -120.0)])
+
+    // It ends slowly, or how far Chromium scrolls would vary with the finger's speed in real time.
+    trace_on(tab, slider, 0.5, [(0.0, -112.0), (0.0, -120.0)])
     tab.finger_up()
     expect scrolled(tab) > before + 90.0
     expect readings(tab)[3..] == ["0.00 ms", "100%", "0 beats"] and tab.is_disabled("Undo")
